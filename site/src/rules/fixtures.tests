@@ -1,5 +1,8 @@
+import ./cards { Card, Level }
+import ./paper { Paper }
 import ./point { Point }
-import ./town { Household, River, Town, houses }
+import ./story { Story }
+import ./town { House, Household, River, Town, houses }
 
 // Eight rows of eight houses, each joined to those above, below and beside it. From the corner at
 // house 0, a story finds 1, 2, 3, 4, 5 and then 6 new readers.
@@ -14,3 +17,23 @@ pub fn grid_town() -> Town {
 }
 
 pub fn lanes_between(a: Int, b: Int) -> Int { (a % 8 - b % 8).abs() + (a / 8 - b / 8).abs() }
+
+// A story that has run its course in the grid town, as has its correction if it has one.
+pub fn finished(
+  paper: Paper,
+  truth: Level,
+  claimed: Level,
+  doorstep: House = 0,
+  checker: Paper? = none,
+  day: Int = 0,
+) -> Story {
+  grid = grid_town()
+  var story = Story(paper, day, Card { subject: 0, truth }, claimed, doorstep)
+  if checker is some(rival) { story.check(rival) }
+  for _ in 0..5 {
+    story.spread(grid, Set())
+    story.chase()
+  }
+
+  story
+}

@@ -1,0 +1,115 @@
+// Trust, loyalty, money and the score. None of these is stored: each is worked out from the stories
+// that have been printed, so nothing else can change them.
+import ./paper { Paper }
+import ./story { Story }
+import ./town { House, house_count, houses }
+
+pub const starting_purse = 10
+pub const check_fee = 8
+pub const points_per_household = 3
+
+pub data Standing {
+  key paper: Paper,
+  purse: Int,
+  loyal: Size,
+  burned: Size,
+  exposed: Size,
+  cleared: Size,
+}
+
+pub fn distrusts(stories: [Story], house: House, paper: Paper) -> Bool {
+  // A paper loses only those who bought one of its own exaggerations, and only after a check.
+  claim if result {
+    any story in stories {
+      story.paper == paper
+        and story.has_reader(house)
+        and story.checker is not none
+        and story.claimed > story.truth()
+    }
+  }
+
+  // It does lose everyone whom both a story and its correction have reached.
+  claim every story in stories {
+    every sale in story.corrected() {
+      if story.paper == paper and sale.house == house { result }
+    }
+  }
+
+  stories.any(story => story.paper == paper and story.has_burned(house))
+}
+
+pub fn wary_of(stories: [Story], paper: Paper) -> Set<House> {
+  claim every house: House { result.has(house) == distrusts(stories, house, paper) }
+
+  var wary = Set<House>()
+  for house in 0..house_count {
+    if distrusts(stories, house, paper) { wary.add(house) }
+  }
+
+  wary
+}
+
+// How many stories and corrections a household has had from a paper.
+pub fn deliveries(stories: [Story], house: House, paper: Paper) -> Int {
+  bought = stories.count(story => story.paper == paper and story.has_reader(house))
+  set_straight = stories.count(story => story.checker == paper and story.has_burned(house))
+  bought + set_straight
+}
+
+fn goodwill(stories: [Story], house: House, paper: Paper) -> Int {
+  if distrusts(stories, house, paper) { 0 } else { deliveries(stories, house, paper) }
+}
+
+// A household is loyal to the trusted paper that it has had most from. A tie leaves it undecided.
+pub fn favorite(stories: [Story], house: House) -> Paper? {
+  claim if result is some(paper) { not distrusts(stories, house, paper) }
+
+  bugle = goodwill(stories, house, :bugle)
+  comet = goodwill(stories, house, :comet)
+  lantern = goodwill(stories, house, :lantern)
+  if bugle > max(comet, lantern) { return :bugle }
+  if comet > max(bugle, lantern) { return :comet }
+  if lantern > max(bugle, comet) { return :lantern }
+  none
+}
+
+// A paper earns a coin from each reader and pays for each check. If it's checked and found honest,
+// it's given the checker's fee as damages.
+pub fn purse(stories: [Story], paper: Paper) -> Int {
+  takings = stories.sum(story => if story.paper == paper { story.takings } else { 0 })
+  checks = stories.count(story => story.checker == paper)
+  starting_purse + takings + check_fee * (times_cleared(stories, paper) - checks)
+}
+
+pub fn times_cleared(stories: [Story], paper: Paper) -> Size {
+  stories.count(story => story.paper == paper and story.is_cleared())
+}
+
+pub fn times_exposed(stories: [Story], paper: Paper) -> Size {
+  stories.count(story => story.paper == paper and story.is_exposed())
+}
+
+pub fn standings(stories: [Story]) -> List<Standing> {
+  favorites = houses().map(house => favorite(stories, house))
+  Paper.all.map(paper => Standing {
+    paper,
+    purse: purse(stories, paper),
+    loyal: favorites.count(chosen => chosen == paper),
+    burned: wary_of(stories, paper).size,
+    exposed: times_exposed(stories, paper),
+    cleared: times_cleared(stories, paper),
+  })
+}
+
+pub fn Standing.score(self) -> Int { @purse + points_per_household * @loyal }
+
+// Who won the town. Papers with the same score share it.
+pub fn winners(all: [Standing]) -> List<Paper> {
+  all.filter(one => all.all(other => other.score() <= one.score())).map(one => one.paper)
+}
+
+// Who burned the town, which is nobody if no reader was lost.
+pub fn burners(all: [Standing]) -> List<Paper> {
+  worst = all.filter(one => one.burned > 0 and all.all(other => other.burned <= one.burned))
+  worst.map(one => one.paper)
+}

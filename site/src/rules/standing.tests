@@ -1,0 +1,43 @@
+import ./fixtures { finished }
+
+test "before anything is printed, the town is shared and nobody has burned it" {
+  all = standings([])
+  expect all.map(one => one.score()) == [10, 10, 10]
+  expect winners(all) == [:bugle, :comet, :lantern] and burners(all) == []
+}
+
+test "an exaggeration that nobody checks keeps its readers" {
+  all = standings([finished(:bugle, 1, 3)])
+  expect all[0]
+    == Standing { paper: :bugle, purse: 20, loyal: 10, burned: 0, exposed: 0, cleared: 0 }
+  expect all[0].score() == 50 and winners(all) == [:bugle]
+}
+
+test "an exposed paper keeps its takings, and its readers go over to the checker" {
+  all = standings([finished(:bugle, 1, 3, checker: :comet)])
+  expect all[0]
+    == Standing { paper: :bugle, purse: 20, loyal: 0, burned: 10, exposed: 1, cleared: 0 }
+  expect all[1]
+    == Standing { paper: :comet, purse: 2, loyal: 10, burned: 0, exposed: 0, cleared: 0 }
+  expect winners(all) == [:comet] and burners(all) == [:bugle]
+}
+
+test "a cleared paper keeps its readers, and is paid the fee" {
+  all = standings([finished(:bugle, 3, 3, checker: :comet)])
+  expect all[0]
+    == Standing { paper: :bugle, purse: 28, loyal: 10, burned: 0, exposed: 0, cleared: 1 }
+  expect all[1].score() == 2
+}
+
+test "a household that has had as much from two papers is undecided" {
+  stories = [finished(:bugle, 1, 1), finished(:lantern, 2, 2)]
+  expect favorite(stories, 1) is none and favorite(stories, 2) == Paper.lantern
+  expect favorite(stories, 63) is none
+}
+
+test "no number of true stories makes up for one correction" {
+  honest = finished(:bugle, 2, 2)
+  stories = [honest, honest, honest, finished(:bugle, 1, 2, checker: :lantern)]
+  expect deliveries(stories, 0, :bugle) == 4 and favorite(stories, 0) == Paper.lantern
+  expect distrusts(stories, 0, :bugle) and not distrusts(stories, 0, :comet)
+}
