@@ -1,0 +1,127 @@
+// A week in the town: whose turn it is to do what, and which moves are allowed.
+import random
+import ./cards { Card, Level, Subject }
+import ./paper { Paper }
+import ./standing { check_fee, distrusts, purse, wary_of }
+import ./story { Story }
+import ./town { House, Town }
+
+pub const hand_size = 3
+pub const story_lanes_a_day = 3
+pub const correction_lanes_a_night = 2
+
+// Nothing is printed on Sunday, but gossip goes on, and so do checks.
+pub const sunday = 6
+pub type Day = Int where 0 <= it <= sunday
+
+pub const day_names: List<Text> = [
+  "Monday", "Tuesday", "Wednesday", "Thursday", "Friday", "Saturday", "Sunday",
+]
+
+// The parts of a day, in order. Two of them count the lanes that have been traveled so far.
+pub type Phase = printing | spreading(Size) | checking | correcting(Size) | resting | over
+
+pub data Edition { subject: Subject, claimed: Level, doorstep: House }
+
+pub type Game {
+  // The cards that each paper has yet to print. The first few are its hand.
+  decks: List<List<Card>>,
+  pub readonly seed: Int,
+  pub readonly town: Town,
+  pub readonly stories: List<Story> = [],
+  pub readonly day: Day = 0,
+  pub readonly phase: Phase = :printing,
+  // The stories that have been checked today, by their positions in `stories`.
+  pub readonly checked_today: List<Size> = [],
+}
+
+pub fn Game.new(town: Town, seed: Int) -> Game {
+  var rng = random.stream(seed, 1)
+  Game { decks: cards.deal(edit rng), seed, town }
+}
+
+pub fn Game.hand(self, paper: Paper) -> List<Card> {
+  deck = @decks[Int(paper)]
+  deck[..min(hand_size, deck.size)]
+}
+
+// Prints a card from the paper's hand, face down. Returns false if that isn't allowed.
+pub fn Game.print(edit self, paper: Paper, edition: Edition) -> Bool {
+  claim if not result { identical(self, old self) }
+  claim if result { not distrusts(old @stories, edition.doorstep, paper) }
+
+  if @phase != :printing or distrusts(@stories, edition.doorstep, paper) { return false }
+  if @stories.any(story => story.paper == paper and story.day == @day) { return false }
+  position = @hand(paper).find_where(card => card.subject == edition.subject) else return false
+  card = @decks[Int(paper)].remove(position)
+  @stories.push(Story(paper, @day, card, edition.claimed, edition.doorstep))
+  true
+}
+
+// Each evening, a paper that has the fee may check one rival's story that nobody has checked yet.
+pub fn Game.can_check(self, checker: Paper, position: Size) -> Bool {
+  story = @stories.get(position) else return false
+  is_open = @phase == :checking and story.paper != checker and story.checker is none
+  has_checked = @checked_today.any(other => @stories[other].checker == checker)
+  is_open and not has_checked and purse(@stories, checker) >= check_fee
+}
+
+// Returns false if the check isn't allowed.
+pub fn Game.check(edit self, checker: Paper, position: Size) -> Bool {
+  claim if not result { identical(self, old self) }
+
+  // An honest story never loses readers to a check: it keeps its sales, and nobody's trust changes.
+  claim if result { @stories[position].sales == old @stories[position].sales }
+  claim if result and @stories[position].is_honest() {
+    every house: House {
+      every paper: Paper {
+        distrusts(@stories, house, paper) == distrusts(old @stories, house, paper)
+      }
+    }
+  }
+
+  if not @can_check(checker, position) { return false }
+  @stories[position].check(checker)
+  @checked_today.push(position)
+  true
+}
+
+// Whether stories or corrections are traveling, so that there's nothing to decide.
+pub fn Game.is_under_way(self) -> Bool { @phase is :spreading(_) | :correcting(_) }
+
+// Moves the day on by a step.
+pub fn Game.advance(edit self) {
+  match @phase {
+    :printing => @phase = :spreading(0)
+    :spreading(lanes) => {
+      @spread_stories()
+      @phase = if lanes + 1 < story_lanes_a_day { :spreading(lanes + 1) } else { :checking }
+    }
+    :checking => @phase = :correcting(0)
+    :correcting(lanes) => {
+      for edit story in @stories { story.chase() }
+      @phase = if lanes + 1 < correction_lanes_a_night { :correcting(lanes + 1) } else { :resting }
+    }
+    :resting => @start_next_day()
+    :over => {}
+  }
+}
+
+fn Game.spread_stories(edit self) {
+  wary = Paper.all.map(paper => wary_of(@stories, paper))
+  for edit story in @stories { story.spread(@town, wary[Int(story.paper)]) }
+}
+
+fn Game.start_next_day(edit self) {
+  @checked_today.clear()
+  if @day == sunday {
+    @phase = :over
+    return
+  }
+
+  @day += 1
+  @phase = if @day == sunday { :spreading(0) } else { :printing }
+}
+
+// How far a correction that sets out tonight can walk before the week ends.
+pub fn Game.correction_range(self) -> Int { (sunday + 1 - @day) * correction_lanes_a_night }

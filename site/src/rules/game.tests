@@ -1,0 +1,81 @@
+import ./fixtures { grid_town }
+
+// Prints the dullest card in the paper's hand, which is never a true five.
+fn print_dullest(edit game: Game, paper: Paper, claimed: Level, doorstep: House = 0) -> Bool {
+  card = game.hand(paper).min_by(card => card.truth) else panic("the hand is empty")
+  game.print(paper, Edition { subject: card.subject, claimed, doorstep })
+}
+
+fn advance_to(edit game: Game, phase: Phase, day: Day) {
+  while game.phase != phase or game.day != day { game.advance() }
+}
+
+test "a paper prints one card a morning, from its own hand, and draws another" {
+  var game = Game(grid_town(), 1)
+  before = game.hand(:bugle)
+  expect not game.print(:comet, Edition { subject: before[0].subject, claimed: 1, doorstep: 0 })
+  expect game.print(:bugle, Edition { subject: before[0].subject, claimed: 1, doorstep: 0 })
+  expect game.hand(:bugle).size == 3 and game.hand(:bugle)[..2] == before[1..]
+  expect not print_dullest(edit game, :bugle, 1)
+  game.advance()
+  expect not print_dullest(edit game, :comet, 1)
+}
+
+test "a story runs three lanes a day, and its correction two a night" {
+  var game = Game(grid_town(), 1)
+  expect print_dullest(edit game, :bugle, 5)
+  advance_to(edit game, :checking, 0)
+  expect game.check(:comet, 0)
+
+  var race = List<(Int, Int)>()
+  for day in 0..4 {
+    advance_to(edit game, :resting, day)
+    race.push((game.stories[0].takings, wary_of(game.stories, :bugle).size))
+  }
+
+  expect race == [(10, 6), (21, 15), (21, 21), (21, 21)]
+}
+
+test "a burned household refuses that paper's next story, but not a rival's" {
+  var game = Game(grid_town(), 1)
+  expect print_dullest(edit game, :bugle, 5)
+  advance_to(edit game, :checking, 0)
+  expect game.check(:comet, 0)
+  advance_to(edit game, :printing, 1)
+  expect not print_dullest(edit game, :bugle, 1, doorstep: 2)
+  expect print_dullest(edit game, :bugle, 1, doorstep: 3)
+  expect print_dullest(edit game, :comet, 1, doorstep: 3)
+  advance_to(edit game, :checking, 1)
+  expect game.stories[1..].map(story => story.has_reader(2)) == [false, true]
+}
+
+test "a check needs the evening, a rival's unchecked story, and the fee" {
+  var game = Game(grid_town(), 1)
+  expect print_dullest(edit game, :bugle, 1) and print_dullest(edit game, :lantern, 1)
+  expect not game.check(:comet, 0)
+  advance_to(edit game, :checking, 0)
+  expect not game.check(:bugle, 0) and not game.check(:comet, 2)
+  expect game.check(:comet, 0)
+  expect not game.check(:lantern, 0)
+  advance_to(edit game, :checking, 1)
+  expect purse(game.stories, :comet) == 2 and not game.check(:comet, 1)
+  expect game.check(:bugle, 1)
+}
+
+test "a paper checks once an evening, however rich it is" {
+  var game = Game(grid_town(), 1)
+  for paper in Paper.all { expect print_dullest(edit game, paper, 5, doorstep: 27) }
+  advance_to(edit game, :checking, 0)
+  expect game.check(:bugle, 1) and purse(game.stories, :bugle) > check_fee
+  expect not game.check(:bugle, 2)
+}
+
+test "the edge of Saturday's lie outruns its correction" {
+  var game = Game(grid_town(), 1)
+  advance_to(edit game, :printing, 5)
+  expect print_dullest(edit game, :bugle, 5)
+  advance_to(edit game, :checking, 5)
+  expect game.correction_range() == 4 and game.check(:comet, 0)
+  advance_to(edit game, :over, sunday)
+  expect game.stories[0].takings == 21 and wary_of(game.stories, :bugle).size == 15
+}
