@@ -1,4 +1,5 @@
 import ./cards { Card, Level }
+import ./game { Day, Edition, Game, Phase }
 import ./paper { Paper }
 import ./point { Point }
 import ./story { Story }
@@ -36,4 +37,14 @@ pub fn finished(
   }
 
   story
+}
+
+// Prints the dullest card in the paper's hand, which is never a true five.
+pub fn print_dullest(edit game: Game, paper: Paper, claimed: Level, doorstep: House = 0) -> Bool {
+  card = game.hand(paper).min_by(card => card.truth) else panic("the hand is empty")
+  game.print(paper, Edition { subject: card.subject, claimed, doorstep })
+}
+
+pub fn advance_to(edit game: Game, phase: Phase, day: Day) {
+  while game.phase != phase or game.day != day { game.advance() }
 }

@@ -1,14 +1,4 @@
-import ./fixtures { grid_town }
-
-// Prints the dullest card in the paper's hand, which is never a true five.
-fn print_dullest(edit game: Game, paper: Paper, claimed: Level, doorstep: House = 0) -> Bool {
-  card = game.hand(paper).min_by(card => card.truth) else panic("the hand is empty")
-  game.print(paper, Edition { subject: card.subject, claimed, doorstep })
-}
-
-fn advance_to(edit game: Game, phase: Phase, day: Day) {
-  while game.phase != phase or game.day != day { game.advance() }
-}
+import ./fixtures { advance_to, grid_town, print_dullest }
 
 test "a paper prints one card a morning, from its own hand, and draws another" {
   var game = Game(grid_town(), 1)

@@ -1,0 +1,65 @@
+// How an editor weighs up someone else's story: the paper's past honesty, against the readers that
+// a correction could still reach.
+import ./cards { Level, cards_worth }
+import ./game { Game }
+import ./standing { times_cleared, times_exposed, wary_of }
+import ./story { Story }
+
+// What everyone can see about a face-down story.
+pub data Dossier {
+  claimed: Level,
+  // How often its paper has been caught exaggerating, and how often cleared.
+  exposed: Size,
+  cleared: Size,
+  // Whether the paper has more claims of this size standing than a deck has cards to back them.
+  is_one_too_many: Bool,
+  // The readers that a correction could still turn against the paper, if it set out tonight.
+  reach: Size,
+}
+
+// The story may be one that hasn't been printed yet.
+pub fn dossier(game: Game, story: Story) -> Dossier {
+  others = game.stories.count(other => {
+    is_sibling = other.paper == story.paper and other.day != story.day
+    is_sibling and other.claimed >= story.claimed and not other.is_exposed()
+  })
+
+  wary = wary_of(game.stories, story.paper)
+  sales = story.forecast(game.town, wary)
+  Dossier {
+    claimed: story.claimed,
+    exposed: times_exposed(game.stories, story.paper),
+    cleared: times_cleared(game.stories, story.paper),
+    is_one_too_many: others >= cards_worth(story.claimed),
+    reach: sales.count(sale => sale.lanes <= game.correction_range() and not wary.has(sale.house)),
+  }
+}
+
+// How likely the story seems to be exaggerated, as a percentage.
+pub fn Dossier.doubt(self) -> Int {
+  claim 0 <= result <= 95
+
+  // No card is duller than one star.
+  if @claimed == 1 { return 0 }
+  surplus = if @is_one_too_many { 30 } else { 0 }
+  (10 * (@claimed - 1) + 15 * @exposed - 15 * @cleared + surplus).clamp(5, 95)
+}
+
+// The readers that a check can be expected to turn, in hundredths.
+pub fn Dossier.promise(self) -> Int { @doubt() * @reach }
+
+// `bar` is how many readers an editor has to expect to turn before paying the fee.
+pub fn Dossier.is_worth_checking(self, bar: Size) -> Bool {
+  // Nobody pays for a check that couldn't turn a single reader.
+  claim if result { @claimed > 1 and @reach > 0 }
+
+  @promise() > 100 * bar
+}
+
+// A better record never brings on a check, and nor does a shorter reach.
+pub proof fn honesty_never_hurts(safer: Dossier, riskier: Dossier, bar: Size) {
+  require safer.claimed == riskier.claimed and safer.is_one_too_many == riskier.is_one_too_many
+  require safer.exposed <= riskier.exposed and safer.cleared >= riskier.cleared
+  require safer.reach <= riskier.reach
+  claim if safer.is_worth_checking(bar) { riskier.is_worth_checking(bar) }
+}
