@@ -66,6 +66,10 @@ pub fn Game.can_check(self, checker: Paper, position: Size) -> Bool {
   is_open and not has_checked and purse(@stories, checker) >= check_fee
 }
 
+pub fn Game.checkable(self, checker: Paper) -> List<Size> {
+  List.filled_by(@stories.size, at => Size(at)).filter(at => @can_check(checker, at))
+}
+
 // Returns false if the check isn't allowed.
 pub fn Game.check(edit self, checker: Paper, position: Size) -> Bool {
   claim if not result { identical(self, old self) }

@@ -48,7 +48,7 @@ test "a check needs the evening, a rival's unchecked story, and the fee" {
   expect game.check(:comet, 0)
   expect not game.check(:lantern, 0)
   advance_to(edit game, :checking, 1)
-  expect purse(game.stories, :comet) == 2 and not game.check(:comet, 1)
+  expect purse(game.stories, :comet) == 0 and not game.check(:comet, 1)
   expect game.check(:bugle, 1)
 }
 

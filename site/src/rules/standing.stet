@@ -5,7 +5,7 @@ import ./story { Story }
 import ./town { House, house_count, houses }
 
 pub const starting_purse = 10
-pub const check_fee = 8
+pub const check_fee = 10
 pub const points_per_household = 3
 
 pub data Standing {

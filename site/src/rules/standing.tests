@@ -18,15 +18,15 @@ test "an exposed paper keeps its takings, and its readers go over to the checker
   expect all[0]
     == Standing { paper: :bugle, purse: 20, loyal: 0, burned: 10, exposed: 1, cleared: 0 }
   expect all[1]
-    == Standing { paper: :comet, purse: 2, loyal: 10, burned: 0, exposed: 0, cleared: 0 }
+    == Standing { paper: :comet, purse: 0, loyal: 10, burned: 0, exposed: 0, cleared: 0 }
   expect winners(all) == [:comet] and burners(all) == [:bugle]
 }
 
 test "a cleared paper keeps its readers, and is paid the fee" {
   all = standings([finished(:bugle, 3, 3, checker: :comet)])
   expect all[0]
-    == Standing { paper: :bugle, purse: 28, loyal: 10, burned: 0, exposed: 0, cleared: 1 }
-  expect all[1].score() == 2
+    == Standing { paper: :bugle, purse: 30, loyal: 10, burned: 0, exposed: 0, cleared: 1 }
+  expect all[1].score() == 0
 }
 
 test "a household that has had as much from two papers is undecided" {

@@ -84,7 +84,7 @@ fn lay_lanes(edit town: Town, edit rng: Rng) {
   rng.shuffle(edit streets)
   for (a, b) in streets {
     busiest = max(town.households[a].neighbors.size, town.households[b].neighbors.size)
-    if busiest < most_neighbors and rng.chance(0.55) { join(edit town, a, b) }
+    if busiest < most_neighbors and rng.chance(0.3) { join(edit town, a, b) }
   }
 }
 

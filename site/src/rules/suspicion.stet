@@ -2,6 +2,7 @@
 // a correction could still reach.
 import ./cards { Level, cards_worth }
 import ./game { Game }
+import ./paper { Paper }
 import ./standing { times_cleared, times_exposed, wary_of }
 import ./story { Story }
 
@@ -11,7 +12,6 @@ pub data Dossier {
   // How often its paper has been caught exaggerating, and how often cleared.
   exposed: Size,
   cleared: Size,
-  // Whether the paper has more claims of this size standing than a deck has cards to back them.
   is_one_too_many: Bool,
   // The readers that a correction could still turn against the paper, if it set out tonight.
   reach: Size,
@@ -19,20 +19,27 @@ pub data Dossier {
 
 // The story may be one that hasn't been printed yet.
 pub fn dossier(game: Game, story: Story) -> Dossier {
-  others = game.stories.count(other => {
-    is_sibling = other.paper == story.paper and other.day != story.day
-    is_sibling and other.claimed >= story.claimed and not other.is_exposed()
-  })
-
   wary = wary_of(game.stories, story.paper)
   sales = story.forecast(game.town, wary)
   Dossier {
     claimed: story.claimed,
     exposed: times_exposed(game.stories, story.paper),
     cleared: times_cleared(game.stories, story.paper),
-    is_one_too_many: others >= cards_worth(story.claimed),
+    is_one_too_many: is_one_too_many(game.stories, story.paper, story.day, story.claimed),
     reach: sales.count(sale => sale.lanes <= game.correction_range() and not wary.has(sale.house)),
   }
+}
+
+// Whether this day's claim leaves the paper with more of that size than a deck has cards to back.
+pub fn is_one_too_many(stories: [Story], paper: Paper, day: Int, claimed: Level) -> Bool {
+  others = stories.count(other => {
+    other.paper == paper
+      and other.day != day
+      and other.claimed >= claimed
+      and not other.is_exposed()
+  })
+
+  others >= cards_worth(claimed)
 }
 
 // How likely the story seems to be exaggerated, as a percentage.
@@ -41,8 +48,8 @@ pub fn Dossier.doubt(self) -> Int {
 
   // No card is duller than one star.
   if @claimed == 1 { return 0 }
-  surplus = if @is_one_too_many { 30 } else { 0 }
-  (10 * (@claimed - 1) + 15 * @exposed - 15 * @cleared + surplus).clamp(5, 95)
+  surplus = if @is_one_too_many { 40 } else { 0 }
+  (10 + 5 * @claimed + 15 * @exposed - 10 * @cleared + surplus).clamp(5, 95)
 }
 
 // The readers that a check can be expected to turn, in hundredths.

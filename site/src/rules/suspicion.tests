@@ -5,7 +5,7 @@ const plain = Dossier { claimed: 4, exposed: 0, cleared: 0, is_one_too_many: fal
 test "the record and the reach can each tip the decision" {
   expect plain.doubt() == 30 and plain.is_worth_checking(8) and not plain.is_worth_checking(9)
   expect Dossier { ..plain, exposed: 1 }.is_worth_checking(13)
-  expect not Dossier { ..plain, cleared: 1 }.is_worth_checking(5)
+  expect not Dossier { ..plain, cleared: 1 }.is_worth_checking(6)
   expect not Dossier { ..plain, exposed: 2, reach: 10 }.is_worth_checking(8)
 }
 
@@ -28,7 +28,7 @@ test "the reach leaves out readers who are already lost" {
   advance_to(edit game, :printing, 1)
   expect print_dullest(edit game, :bugle, 5)
   advance_to(edit game, :checking, 1)
-  expect dossier(game, game.stories[0]).doubt() == 70
+  expect dossier(game, game.stories[0]).doubt() == 75
   expect game.check(:comet, 1)
   advance_to(edit game, :checking, 2)
 

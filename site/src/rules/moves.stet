@@ -1,0 +1,46 @@
+// The player's moves, and the rivals' answers. A seed and a list of moves make a whole game.
+import ./game { Edition, Game }
+import ./paper { Paper }
+import ./rivals { choose_check, choose_edition }
+
+pub const player = Paper.bugle
+
+pub type Move = print(Edition) | print_nothing | check(Size) | check_nothing | sleep
+
+// Returns false, and changes nothing, if the move isn't allowed now.
+pub fn play(edit game: Game, move: Move) -> Bool {
+  claim if not result { identical(game, old game) }
+
+  is_made = match move {
+    :print(edition) => game.print(player, edition)
+    :print_nothing => game.phase == :printing
+    :check(position) => game.check(player, position)
+    :check_nothing => game.phase == :checking
+    :sleep => game.phase == :resting
+  }
+
+  if not is_made { return false }
+  for rival in rivals_in_turn(game) { take_turn(edit game, rival) }
+  game.advance()
+  true
+}
+
+// They swap each day, since whoever goes first gets the pick of the stories to check.
+fn rivals_in_turn(game: Game) -> List<Paper> {
+  if game.day % 2 == 0 { [:comet, :lantern] } else { [:lantern, :comet] }
+}
+
+fn take_turn(edit game: Game, rival: Paper) {
+  if game.phase == :printing and choose_edition(game, rival) is some(edition) {
+    if not game.print(rival, edition) { panic("a rival broke the rules of printing") }
+  }
+
+  if game.phase == :checking and choose_check(game, rival) is some(position) {
+    if not game.check(rival, position) { panic("a rival broke the rules of checking") }
+  }
+}
+
+// Lets stories and corrections travel until there's something to decide.
+pub fn settle(edit game: Game) {
+  while game.is_under_way() { game.advance() }
+}
