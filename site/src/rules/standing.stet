@@ -17,6 +17,9 @@ pub data Standing {
   cleared: Size,
 }
 
+// What one household thinks of the papers.
+pub data Opinion { favorite: Paper?, distrusted: List<Paper> }
+
 pub fn distrusts(stories: [Story], house: House, paper: Paper) -> Bool {
   // A paper loses only those who bought one of its own exaggerations, and only after a check.
   claim if result {
@@ -71,6 +74,13 @@ pub fn favorite(stories: [Story], house: House) -> Paper? {
   if comet > max(bugle, lantern) { return :comet }
   if lantern > max(bugle, comet) { return :lantern }
   none
+}
+
+pub fn opinions(stories: [Story]) -> List<Opinion> {
+  houses().map(house => Opinion {
+    favorite: favorite(stories, house),
+    distrusted: Paper.all.filter(paper => distrusts(stories, house, paper)),
+  })
 }
 
 // A paper earns a coin from each reader and pays for each check. If it's checked and found honest,
