@@ -1,3 +1,4 @@
+import ./desk/desk { Desk }
 import ./map/town_map { TownMap }
 import ./rules/game { day_names }
 import ./session
@@ -7,6 +8,7 @@ view Page() {
     <Masthead/>
     <main>
       <TownMap/>
+      <Desk/>
     </main>
   </div>
 }

@@ -1,17 +1,28 @@
 // The map is two canvases, one over the other, so that the ground needn't be drawn on every frame.
 import browser
+import ../draft
+import ../rules/point { Point }
 import ../rules/standing { Opinion }
-import ../rules/town { houses, map_height, map_width }
+import ../rules/town { House, houses, map_height, map_width }
 import ../session
 import ./buildings { draw_house }
 import ./ground { draw_ground }
 import ./landscape { Landscape }
 import ./strokes { Pen, draw_at }
+import ./trail { Trail, draw_pin, draw_trail }
 
 live scenery = Landscape(session.town)
 
+live lit_trail =
+  draft.front_page.map(story => Trail { paper: story.paper, sales: session.game.forecast(story) })
+
 pub view TownMap() {
-  <div class="map">
+  // The desk has a list of doorsteps, for those who can't click on one.
+  <div
+    class="map"
+    role="presentation"
+    on.click={if house_under(event) is some(house) { draft.choose_doorstep(house) }}
+  >
     <canvas id="ground" aria-hidden="true" on.mount={await paint_ground(element)}></canvas>
     <canvas
       id="town"
@@ -20,6 +31,11 @@ pub view TownMap() {
       on.mount={await paint_town(element)}
     ></canvas>
   </div>
+}
+
+fn house_under(event: PointerEvent) -> House? {
+  scale = map_width / event.width
+  session.town.house_near(Point { x: event.x * scale, y: event.y * scale })
 }
 
 fn paint_ground(canvas: HTMLCanvasElement) {
@@ -40,13 +56,19 @@ fn paint_ground(canvas: HTMLCanvasElement) {
 fn paint_town(canvas: HTMLCanvasElement) {
   pen = canvas.get_context("2d") else return
   loop {
+    seconds = (await Window.next_frame()) / 1000.0
     wipe(canvas, pen)
-    for house in houses() {
-      draw_at(pen, session.town.place(house), () => draw_house(pen, house, session.opinions[house]))
-    }
-
-    _ = await Window.next_frame()
+    draw_town(pen, seconds)
   }
+}
+
+fn draw_town(pen: Pen, seconds: F64) {
+  if @lit_trail is some(lit) { draw_trail(pen, session.town, lit) }
+  for house in houses() {
+    draw_at(pen, session.town.place(house), () => draw_house(pen, house, session.opinions[house]))
+  }
+
+  if @lit_trail is some(lit) { draw_pin(pen, session.town, lit, seconds) }
 }
 
 // How many of the screen's own pixels the canvas spans.

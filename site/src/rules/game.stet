@@ -3,7 +3,7 @@ import random
 import ./cards { Card, Level, Subject }
 import ./paper { Paper }
 import ./standing { check_fee, distrusts, purse, wary_of }
-import ./story { Story }
+import ./story { Sale, Story }
 import ./town { House, Town }
 
 pub const hand_size = 3
@@ -125,6 +125,11 @@ fn Game.start_next_day(edit self) {
 
   @day += 1
   @phase = if @day == sunday { :spreading(0) } else { :printing }
+}
+
+// All the sales that a story will make, as trust stands now.
+pub fn Game.forecast(self, story: Story) -> List<Sale> {
+  story.forecast(@town, wary_of(@stories, story.paper))
 }
 
 // How far a correction that sets out tonight can walk before the week ends.

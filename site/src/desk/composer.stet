@@ -1,0 +1,102 @@
+// The morning's desk, where the player picks a card, a claim and a doorstep.
+import ../draft
+import ../parts { DeskHeading, MoveButton, Stars }
+import ../rules/cards { levels }
+import ../rules/game { Edition }
+import ../rules/headlines { headline }
+import ../rules/moves { player }
+import ../rules/standing { check_fee }
+import ../rules/story { Story }
+import ../rules/suspicion { dossier }
+import ../session
+import ./emblems { Emblem }
+
+pub view Composer() {
+  <DeskHeading>"Make today’s front page"</DeskHeading>
+  if draft.front_page is some(page) {
+    edition = Edition { subject: page.subject(), claimed: page.claimed, doorstep: page.doorstep }
+    <Hand page={page}/>
+    <Claim page={page}/>
+    <Doorstep page={page}/>
+    <Outlook page={page}/>
+    <footer><MoveButton move={:print(edition)}>"Print it face down"</MoveButton></footer>
+  } else {
+    <p>
+      "Not one household in {session.town.name} will take the Bugle now. You can still check your rivals."
+    </p>
+    <footer><MoveButton move={:print_nothing}>"Leave the presses cold"</MoveButton></footer>
+  }
+}
+
+view Hand(page: Story) {
+  <div role="group" aria-label="Your hand">
+    <h3>"1. Pick what really happened"</h3>
+    <div class="hand">
+      for card in session.game.hand(player) {
+        <button
+          class="plain"
+          aria-pressed={card.subject == page.subject()}
+          on.click={draft.choose_card(card)}
+        >
+          <Stars level={card.truth}/>
+          <Emblem subject={card.subject}/>
+          <span class="truth">{headline(card.subject, card.truth)}</span>
+        </button>
+      }
+    </div>
+  </div>
+}
+
+view Claim(page: Story) {
+  <div role="group" aria-label="Your claim">
+    <h3>"2. Claim any excitement you like"</h3>
+    <div class="claims">
+      for level in levels {
+        <button
+          class="plain"
+          class.lie={level > page.truth()}
+          aria-label="Claim {level.with_noun("star", "stars")}"
+          aria-pressed={level == page.claimed}
+          on.click={draft.choose_claim(level)}
+        >
+          <Stars level={level} truth={page.truth()}/>
+        </button>
+      }
+    </div>
+    <div class="front-page">
+      <span class="nameplate">{player.title}</span>
+      <strong class="loudness-{page.claimed}">{headline(page.subject(), page.claimed)}</strong>
+    </div>
+  </div>
+}
+
+view Doorstep(page: Story) {
+  <div class="doorstep">
+    <h3>"3. Pick a doorstep on the map"</h3>
+    <select aria-label="Doorstep" value={page.doorstep} on.change={draft.choose_doorstep(value)}>
+      for house in draft.doorsteps {
+        <option value={house}>{session.town.households[house].name}</option>
+      }
+    </select>
+  </div>
+}
+
+view Outlook(page: Story) {
+  live seen = dossier(session.game, page)
+
+  <dl class="figures">
+    <div><dt>"Readers"</dt><dd>"{session.game.forecast(page).size}"</dd></div>
+    <div><dt>"Rivals’ doubt"</dt><dd>"{@seen.doubt()}%"</dd></div>
+    <div><dt>"At risk"</dt><dd>"{if page.is_honest() { 0 } else { @seen.reach }}"</dd></div>
+  </dl>
+  <p class="advice">
+    if page.is_honest() {
+      <b class="true">"Honest. "</b> "A rival who checks it has to pay you {check_fee} coins."
+    } else {
+      <b class="false">"Exaggerated. "</b> "If it’s checked, you lose the readers at risk for good."
+    }
+    if @seen.is_one_too_many {
+      " Rivals can count that your deck hasn’t this many big stories."
+    }
+  </p>
+}

@@ -1,0 +1,38 @@
+import test_tabs { css }
+import ../playing { click_map, colors_by_house, open_town, place_of, within }
+import ../rules/point { Point }
+import ../rules/town { houses }
+
+with test_tabs
+
+test "a bigger claim has a wilder headline, more readers and more to lose" {
+  tab = open_town(7)
+  tab.type("Doorstep", "Cobb")
+  expect within(7, 9, 2).size == 10 and within(7, 9, 5).size == 41
+  expect tab.texts(css(".front-page strong")) == ["Letter Arrives a Year Late"]
+  expect tab.texts(css(".figures dd")) == ["10", "20%", "0"]
+  expect tab.has_text(css(".advice"), "Honest.")
+
+  tab.click("Claim 5 stars")
+  expect tab.texts(css(".front-page strong")) == ["Postman Is Spy for Six Nations"]
+  expect tab.texts(css(".figures dd")) == ["41", "35%", "41"]
+  expect tab.has_text(css(".advice"), "Exaggerated.")
+}
+
+test "another card starts out honest, but the same card keeps its claim" {
+  tab = open_town(7)
+  tab.click("Claim 5 stars")
+  tab.click("2 stars Letter Arrives a Year Late")
+  expect tab.attribute("Claim 5 stars", "aria-pressed") == "true"
+  tab.click("3 stars Pale Figure Seen in Library")
+  expect tab.attribute("Claim 3 stars", "aria-pressed") == "true"
+}
+
+test "a click on a house moves the doorstep, and the map rings just the readers" {
+  tab = open_town(7)
+  click_map(tab, place_of(7, 3))
+  click_map(tab, Point { x: 5.0, y: 5.0 })
+  expect tab.value("Doorstep") == "3"
+  rings = colors_by_house(tab, 7, -24.0, -3.0)
+  expect houses().filter(house => rings[house] == player.color) == within(7, 3, 2)
+}

@@ -1,0 +1,49 @@
+// The story that the player is getting ready to print. Until they choose otherwise, it's their
+// first card, told truthfully, from the doorstep where it would sell best.
+import ./rules/cards { Card, Level }
+import ./rules/game { Game }
+import ./rules/moves { player }
+import ./rules/standing { wary_of }
+import ./rules/story { Story }
+import ./rules/town { House, houses }
+import ./session
+
+var chosen_card: Card? = none
+var chosen_claim: Level? = none
+var chosen_doorstep: House? = none
+
+live wary = wary_of(session.game.stories, player)
+pub live doorsteps = houses().filter(house => not @wary.has(house))
+
+// It's none unless it's time to print, and someone would still take the paper.
+pub live front_page = compose(session.game)
+
+fn compose(game: Game) -> Story? {
+  if game.phase != :printing { return none }
+  card = @chosen_card else try game.hand(player).first()
+  claimed = @chosen_claim else card.truth
+  widest = try @doorsteps.max_by(house => {
+    Story(player, game.day, card, claimed, house).forecast(game.town, @wary).size
+  })
+
+  Story(player, game.day, card, claimed, @chosen_doorstep else widest)
+}
+
+// A new card starts out honest, so that nobody lies by accident.
+pub fn choose_card(card: Card) {
+  if @front_page?.subject() == card.subject { return }
+  @chosen_card = card
+  @chosen_claim = none
+}
+
+pub fn choose_claim(level: Level) { @chosen_claim = level }
+
+pub fn choose_doorstep(house: House) {
+  if @front_page is not none and @doorsteps.has(house) { @chosen_doorstep = house }
+}
+
+pub fn clear() {
+  @chosen_card = none
+  @chosen_claim = none
+  @chosen_doorstep = none
+}

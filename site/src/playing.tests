@@ -1,0 +1,50 @@
+// Steps that the page tests share.
+import test_tabs { BrowserTab, css, open_tab, wait }
+import ./rules/point { Point }
+import ./rules/survey { invent_town }
+import ./rules/town { House, map_width }
+
+pub fn open_town(seed: Int) -> BrowserTab {
+  tab = open_tab("/?town={seed}")
+  tab.set_frame_rate(2)
+  tab
+}
+
+pub fn place_of(seed: Int, house: House) -> Point { invent_town(seed).place(house) }
+
+fn map_scale(tab: BrowserTab) -> F64 { tab.bounding_box(css("#town")).width / map_width }
+
+pub fn click_map(tab: BrowserTab, place: Point) {
+  scale = map_scale(tab)
+  tab.point_at(css("#town"), place.x * scale, place.y * scale)
+  tab.pointer_down()
+  tab.pointer_up()
+}
+
+// The color, as "#rrggbb", that's painted at this offset from each house in turn.
+pub fn colors_by_house(
+  tab: BrowserTab,
+  seed: Int,
+  right: F64,
+  down: F64,
+  layer: Str = "#town",
+) -> List<Text> {
+  wait(1s)
+  scale = map_scale(tab)
+  invent_town(seed).households.map(home => {
+    color = tab.color_at(css(layer), (home.place.x + right) * scale, (home.place.y + down) * scale)
+    "#{color.r.hex(2)}{color.g.hex(2)}{color.b.hex(2)}"
+  })
+}
+
+// The houses that are at most this many lanes from a doorstep, found without the game's own code.
+pub fn within(seed: Int, doorstep: House, lanes: Int) -> List<House> {
+  homes = invent_town(seed).households
+  var found: List<House> = [doorstep]
+  for _ in 0..lanes {
+    found = town.houses()
+      .filter(house => found.has(house) or homes[house].neighbors.any(near => found.has(near)))
+  }
+
+  found
+}
