@@ -10,6 +10,8 @@
   --red-ink: #b3261e;
   --green-ink: #23693c;
   --bugle: #2160c4;
+  --card-back: repeating-linear-gradient(45deg, #fff2 0 1px, transparent 1px 6px),
+    repeating-linear-gradient(-45deg, #fff2 0 1px, transparent 1px 6px);
   --radius: 3px;
   --font-sans: Georgia, "Times New Roman", serif;
   --font-heading: Georgia, "Times New Roman", serif;
@@ -21,3 +23,12 @@ body { font-variant-numeric: lining-nums; }
 
 .true { color: var(--green-ink); }
 .false { color: var(--red-ink); }
+
+/* The map has the same three colors, in src/rules/paper.stet. */
+.bugle { --paper: var(--bugle); --paper-text: #1c54ad; }
+.comet { --paper: #cc2f62; --paper-text: #b52354; }
+.lantern { --paper: #e0a010; --paper-text: #946200; }
+
+@media (prefers-reduced-motion: reduce) {
+  * { animation: none !important; transition: none !important; }
+}

@@ -1,6 +1,8 @@
+import widgets/tooltips
 import ./desk/desk { Desk }
 import ./map/town_map { TownMap }
 import ./rules/game { day_names }
+import ./scoreboard { Scoreboard }
 import ./session
 
 view Page() {
@@ -9,7 +11,9 @@ view Page() {
     <main>
       <TownMap/>
       <Desk/>
+      <Scoreboard/>
     </main>
+    <tooltips.Tooltips/>
   </div>
 }
 

@@ -12,6 +12,7 @@ pub var game = first_game()
 
 pub live town = @game.town
 pub live opinions = standing.opinions(@game.stories)
+pub live standings = standing.standings(@game.stories)
 
 // An address such as /?town=7 gives everyone the same town and the same cards.
 fn first_game() -> Game {

@@ -5,6 +5,7 @@ import ../rules/point { Point }
 import ../rules/standing { Opinion }
 import ../rules/town { House, houses, map_height, map_width }
 import ../session
+import ../spotlight
 import ./buildings { draw_house }
 import ./ground { draw_ground }
 import ./landscape { Landscape }
@@ -13,8 +14,10 @@ import ./trail { Trail, draw_pin, draw_trail }
 
 live scenery = Landscape(session.town)
 
-live lit_trail =
-  draft.front_page.map(story => Trail { paper: story.paper, sales: session.game.forecast(story) })
+live lit_trail = spotlight.lit_story.map(story => Trail {
+  paper: story.paper,
+  sales: session.game.forecast(story),
+})
 
 pub view TownMap() {
   // The desk has a list of doorsteps, for those who can't click on one.

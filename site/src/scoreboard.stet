@@ -1,0 +1,79 @@
+// Each paper's score, and the cards that it has printed.
+import icons { Icon }
+import ./rules/game { day_names, sunday }
+import ./rules/headlines { headline }
+import ./rules/standing { Standing, points_per_household }
+import ./rules/story { Story }
+import ./session
+import ./spotlight
+
+pub view Scoreboard() {
+  <div class="papers">
+    for one in session.standings { <PaperPanel one={one}/> }
+  </div>
+}
+
+view PaperPanel(one: Standing) {
+  <section class="paper {one.paper.name}" aria-label={one.paper.title}>
+    <header>
+      <h2>{one.paper.title} " " <small>{one.paper.editor}</small></h2>
+      <strong class="score">"{one.score()}"</strong>
+    </header>
+    <ul>
+      <li data-tip="A coin is worth a point.">
+        <Icon name={icons.coins}/> {one.purse.with_noun("coin", "coins")}
+      </li>
+      <li data-tip="A loyal household is worth {points_per_household} points.">
+        <Icon name={icons.house}/> "{one.loyal} loyal"
+      </li>
+      <li data-tip="A burned household never trusts this paper again.">
+        <Icon name={icons.flame}/> "{one.burned} burned"
+      </li>
+    </ul>
+    <div class="printed">
+      for day in 0..sunday {
+        found = session.game.stories.find_where(
+          one_story => one_story.paper == one.paper and one_story.day == day
+        )
+        if found is some(position) {
+          <PrintedCard position={position} printed={session.game.stories[position]}/>
+        } else {
+          <span class="slot" aria-hidden="true">{day_names[day].first_bytes(3)}</span>
+        }
+      }
+    </div>
+  </section>
+}
+
+// A card lies face down under its claim until a check turns it over.
+view PrintedCard(position: Size, printed: Story) {
+  <button
+    class="plain"
+    class.cleared={printed.is_cleared()}
+    class.exposed={printed.is_exposed()}
+    aria-label={summary(printed)}
+    data-tip={summary(printed)}
+    on.pointerenter={spotlight.point_at(position)}
+    on.focus={spotlight.point_at(position)}
+    on.pointerleave={spotlight.clear()}
+    on.blur={spotlight.clear()}
+  >
+    "{printed.claimed}"
+    <small>
+      if printed.is_cleared() { "✓" } else if printed.is_exposed() { "✗" } else { "★" }
+    </small>
+  </button>
+}
+
+fn summary(printed: Story) -> Text {
+  verdict = if printed.is_cleared() {
+    "cleared"
+  } else if printed.is_exposed() {
+    "exposed"
+  } else {
+    "not checked"
+  }
+
+  readers = printed.takings.with_noun("reader", "readers")
+  "{day_names[printed.day]}: “{headline(printed.subject(), printed.claimed)}”, {readers}, {verdict}"
+}
