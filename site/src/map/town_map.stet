@@ -10,6 +10,7 @@ import ./buildings { draw_house }
 import ./ground { draw_ground }
 import ./landscape { Landscape }
 import ./strokes { Pen, draw_at }
+import ./traffic { draw_courier, draw_payment }
 import ./trail { Trail, draw_pin, draw_trail }
 
 live scenery = Landscape(session.town)
@@ -72,6 +73,14 @@ fn draw_town(pen: Pen, seconds: F64) {
   }
 
   if @lit_trail is some(lit) { draw_pin(pen, session.town, lit, seconds) }
+  draw_traffic(pen, session.progress())
+}
+
+fn draw_traffic(pen: Pen, progress: F64) {
+  for courier in session.leg.traveling { draw_courier(pen, session.town, courier, progress) }
+  for courier in session.leg.arrived {
+    if not courier.is_correction { draw_payment(pen, session.town, courier, progress) }
+  }
 }
 
 // How many of the screen's own pixels the canvas spans.
