@@ -1,6 +1,6 @@
 /* The width follows the window's height, so that the map and the scores fit without scrolling. */
 .page {
-  max-width: max(1080px, (100dvh - 292px) * 1.6 + 450px);
+  max-width: max(1080px, (100dvh - 262px) * 1.6 + 450px);
   margin: 0 auto;
   padding: 8px 20px 12px;
 }

@@ -48,3 +48,18 @@ pub fn within(seed: Int, doorstep: House, lanes: Int) -> List<House> {
 
   found
 }
+
+// In town 7, prints a two-star card as five stars from house 9, and waits for the evening. The
+// Comet prints a true four from house 54, and the Lantern a true two from house 56.
+pub fn open_with_big_lie() -> BrowserTab {
+  tab = open_town(7)
+  tab.type("Doorstep", "Cobb")
+  tab.click("Claim 5 stars")
+  click_and_watch(tab, "Print it face down")
+  tab
+}
+
+pub fn click_and_watch(tab: BrowserTab, label: Str) {
+  tab.click(label)
+  wait(4s)
+}

@@ -31,7 +31,8 @@ li :global(svg) { width: 13px; height: 13px; }
   display: flex;
   align-items: center;
   justify-content: center;
-  height: 44px;
+  gap: 1px;
+  height: 46px;
   padding: 0;
   border-radius: 4px;
 }

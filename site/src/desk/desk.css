@@ -1,3 +1,8 @@
-.desk { grid-area: desk; display: flex; flex-direction: column; gap: 11px; }
+.desk { grid-area: desk; display: flex; flex-direction: column; gap: 11px; line-height: 1.35; }
 .desk :global(p) { margin: 0; }
 .desk :global(footer) { display: flex; gap: 8px; margin-top: auto; }
+.desk :global(.pile) { display: grid; align-content: start; gap: 8px; }
+
+@media (min-width: 901px) {
+  .desk :global(.pile) { flex: 1 1 0; min-height: 340px; overflow-y: auto; }
+}

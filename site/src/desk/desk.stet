@@ -1,13 +1,18 @@
 // The panel beside the map, which has whatever there is to do at this time of day.
 import ../session
+import ./checking { Checking }
 import ./composer { Composer }
 import ./newsstand { Newsstand }
+import ./verdicts { Verdicts }
 
 pub view Desk() {
   <section class="desk" aria-label="Your desk">
     match session.game.phase {
       :printing => <Composer/>
-      else => <Newsstand/>
+      :spreading(_) => <Newsstand/>
+      :checking => <Checking/>
+      :correcting(_) | :resting => <Verdicts/>
+      :over => <p>"The week is over."</p>
     }
   </section>
 }

@@ -10,7 +10,7 @@
 
 .clipping:hover, .clipping:focus-within { border-color: var(--paper); }
 
-.back {
+.story-card {
   display: grid;
   flex: none;
   place-items: center;
@@ -21,6 +21,24 @@
   outline-offset: -4px;
   background: var(--card-back), var(--paper);
   color: white;
+}
+
+.story-card :global(svg) { width: 28px; height: 28px; stroke-width: 1.6; }
+
+.face-up {
+  align-content: center;
+  gap: 4px;
+  border: 2px solid var(--paper);
+  background: white;
+  color: var(--ink);
+  font-size: 0.6rem;
+  animation: turn-over 0.5s;
+}
+
+@keyframes turn-over {
+  0%, 50% { background: var(--paper); color: transparent; }
+  50% { scale: 0 1; }
+  51% { background: white; color: var(--ink); }
 }
 
 .words { display: grid; flex: 1; align-content: start; gap: 3px; min-width: 0; }

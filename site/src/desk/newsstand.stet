@@ -23,10 +23,16 @@ pub view Newsstand() {
   }
 }
 
-// A story as the town sees it: a face-down card, and the headline that was claimed for it.
+// A story as the town sees it: its headline, and a card that's face down until it's checked.
 pub view Clipping(printed: Story, children: view(), ...article) {
   <article class="clipping {printed.paper.name}" ...>
-    <div class="back"><Emblem subject={printed.subject()}/></div>
+    if printed.checker is none {
+      <div class="story-card"><Emblem subject={printed.subject()}/></div>
+    } else {
+      <div class="story-card face-up">
+        <Emblem subject={printed.subject()}/><Stars level={printed.truth()}/>
+      </div>
+    }
     <div class="words">
       <p class="byline">
         "{printed.paper.title}, {day_names[printed.day]} " <Stars level={printed.claimed}/>

@@ -30,7 +30,7 @@ fn draw_garden(pen: Pen, home: Point, corners: [Point], opinion: Opinion) {
 // Chars the garden that has just been traced, more deeply for each paper that has burned it.
 fn scorch(pen: Pen, home: Point, fires: Int) {
   soot = pen.create_radial_gradient(home.x, home.y, 14, home.x, home.y, 28 + 9 * fires)
-  soot.add_color_stop(0, "{ink}d0")
+  soot.add_color_stop(0, "{ink}a8")
   soot.add_color_stop(1, "{ink}00")
   pen.fill_style = soot
   pen.fill()

@@ -6,19 +6,12 @@ import ../rules/standing { Opinion }
 import ../rules/town { House, houses, map_height, map_width }
 import ../session
 import ../spotlight
-import ./buildings { draw_house }
 import ./ground { draw_ground }
 import ./landscape { Landscape }
+import ./scene { draw_town }
 import ./strokes { Pen, draw_at }
-import ./traffic { draw_courier, draw_payment }
-import ./trail { Trail, draw_pin, draw_trail }
 
 live scenery = Landscape(session.town)
-
-live lit_trail = spotlight.lit_story.map(story => Trail {
-  paper: story.paper,
-  sales: session.game.forecast(story),
-})
 
 pub view TownMap() {
   // The desk has a list of doorsteps, for those who can't click on one.
@@ -59,28 +52,20 @@ fn paint_ground(canvas: HTMLCanvasElement) {
 
 fn paint_town(canvas: HTMLCanvasElement) {
   pen = canvas.get_context("2d") else return
+  var darkness = 0.0, last_frame = 0.0
   loop {
     seconds = (await Window.next_frame()) / 1000.0
     wipe(canvas, pen)
-    draw_town(pen, seconds)
+    darkness = fade(darkness, seconds - last_frame)
+    last_frame = seconds
+    draw_town(pen, seconds, darkness)
   }
 }
 
-fn draw_town(pen: Pen, seconds: F64) {
-  if @lit_trail is some(lit) { draw_trail(pen, session.town, lit) }
-  for house in houses() {
-    draw_at(pen, session.town.place(house), () => draw_house(pen, house, session.opinions[house]))
-  }
-
-  if @lit_trail is some(lit) { draw_pin(pen, session.town, lit, seconds) }
-  draw_traffic(pen, session.progress())
-}
-
-fn draw_traffic(pen: Pen, progress: F64) {
-  for courier in session.leg.traveling { draw_courier(pen, session.town, courier, progress) }
-  for courier in session.leg.arrived {
-    if not courier.is_correction { draw_payment(pen, session.town, courier, progress) }
-  }
+// Night falls, and lifts, in half a second.
+fn fade(darkness: F64, seconds: F64) -> F64 {
+  is_night = session.game.phase is :correcting(_) | :resting
+  (darkness + seconds * if is_night { 2.0 } else { -2.0 }).clamp(0.0, 1.0)
 }
 
 // How many of the screen's own pixels the canvas spans.

@@ -4,7 +4,7 @@ import math { pi }
 import ../rules/couriers { Courier }
 import ../rules/town { Town }
 import ./strokes {
-  Pen, add_line, box, circle, draw_at, fill, fill_outlined, ink, newsprint, serif, stroke,
+  Pen, add_line, box, circle, draw_at, fill, fill_outlined, ink, newsprint, polygon, serif, stroke,
 }
 
 // `progress` runs from 0 to 1 along the lane.
@@ -13,8 +13,36 @@ pub fn draw_courier(pen: Pen, town: Town, courier: Courier, progress: F64) {
   place = from.toward(town.place(courier.to), progress)
   pen.begin_path()
   add_line(pen, from, place)
-  stroke(pen, courier.paper.color, 5.0)
-  draw_at(pen, place, () => draw_newspaper(pen, courier, progress))
+  stroke(pen, if courier.is_correction { ink } else { courier.paper.color }, 5.0)
+  draw_at(pen, place, () => {
+    if courier.is_correction {
+      draw_clerk(pen, progress)
+    } else {
+      draw_newspaper(pen, courier, progress)
+    }
+  })
+}
+
+// A correction goes on foot, with a clerk in a top hat who carries a lamp.
+fn draw_clerk(pen: Pen, progress: F64) {
+  lamplight = pen.create_radial_gradient(0, -10, 10, 0, -10, 36)
+  lamplight.add_color_stop(0, "#fff3c4f0")
+  lamplight.add_color_stop(1, "#fff3c400")
+  pen.fill_style = lamplight
+  pen.fill_rect(-36, -46, 72, 72)
+
+  stride = 5.0 * (progress * 6.0 * pi).sin()
+  polygon(pen, [(-stride, 5.0), (0.0, -5.0), (stride, 5.0), (0.0, -5.0)])
+  stroke(pen, ink, 2.6)
+  polygon(pen, [(-6.0, -3.0), (-3.0, -15.0), (3.0, -15.0), (6.0, -3.0)])
+  fill(pen, ink)
+  circle(pen, 0.0, -18.0, 3.6)
+  fill_outlined(pen, newsprint)
+  box(pen, 7.0, -12.0, 5.0, 7.0)
+  fill_outlined(pen, "#ffd34d")
+  pen.fill_style = ink
+  pen.fill_rect(-6, -21.5, 12, 2)
+  pen.fill_rect(-3.5, -28, 7, 7)
 }
 
 // Each paper is tossed to its own height, so that two on the same lane can both be seen.

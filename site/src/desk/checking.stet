@@ -1,0 +1,63 @@
+// The evening's desk, where the player may pay to check a rival's story.
+import icons { Icon }
+import ../parts { DeskHeading, MoveButton }
+import ../rules/game { day_names }
+import ../rules/moves { player }
+import ../rules/standing { check_fee, purse }
+import ../rules/story { Story }
+import ../rules/suspicion { dossier }
+import ../session
+import ../spotlight
+import ./newsstand { Clipping }
+
+pub view Checking() {
+  live coins = purse(session.game.stories, player)
+
+  <DeskHeading>"Do you believe them?"</DeskHeading>
+  <p>
+    if @coins < check_fee {
+      "A check costs {check_fee} coins, and you have {@coins}."
+    } else {
+      "You may check one story, for {check_fee} coins. If it’s exaggerated, your correction chases it. "
+      "If it’s honest, its paper keeps your fee."
+    }
+  </p>
+  <div class="pile">
+    for position, printed in reverse session.game.stories key position {
+      if printed.paper == player or printed.checker is not none { continue }
+      <Suspect position={position} printed={printed}/>
+    }
+  </div>
+  <footer><MoveButton move={:check_nothing}>"Check nothing tonight"</MoveButton></footer>
+}
+
+view Suspect(position: Size, printed: Story) {
+  live seen = dossier(session.game, printed)
+
+  <Clipping
+    printed={printed}
+    on.pointerenter={spotlight.point_at(position)}
+    on.pointerleave={spotlight.clear()}
+  >
+    <div class="evidence">
+      <p>
+        <b>"{@seen.doubt()}%"</b>
+        " doubt. A correction could reach "
+        <b>{@seen.reach.with_noun("reader", "readers")}</b> "."
+        if @seen.is_one_too_many {
+          <span class="false">" More big claims than big cards!"</span>
+        }
+      </p>
+      <button
+        class="small"
+        aria-label="Check {printed.paper.title}’s {day_names[printed.day]} story"
+        disabled={not session.game.can_check(player, position)}
+        on.focus={spotlight.point_at(position)}
+        on.blur={spotlight.clear()}
+        on.click={session.make(:check(position))}
+      >
+        <Icon name={icons.search}/> "Check"
+      </button>
+    </div>
+  </Clipping>
+}

@@ -1,0 +1,59 @@
+import test_tabs { css, wait }
+import ../playing {
+  click_and_watch, click_map, colors_by_house, open_with_big_lie, place_of, within,
+}
+import ../rules/town { houses }
+
+with test_tabs
+
+test "the evening lists the rivals' stories, face down, with their doubt and reach" {
+  tab = open_with_big_lie()
+  expect tab.texts(css(".evidence p")) == [
+    "20% doubt. A correction could reach {within(7, 56, 2).size} readers.",
+    "30% doubt. A correction could reach {within(7, 54, 4).size} readers.",
+  ]
+  expect tab.count(css(".face-up")) == 0
+}
+
+test "checking an honest story hands over the fee, and costs it no readers" {
+  tab = open_with_big_lie()
+  click_and_watch(tab, "Check The Comet’s Monday story")
+  expect tab.has_text(css(".clipping.comet"), "Cleared You checked it.")
+  expect tab.texts(css(".face-up")) == ["★★★★", "★★"]
+  expect tab.texts(css(".paper li:first-child")) == ["19 coins", "35 coins", "13 coins"]
+  expect tab.texts(css(".paper.comet li:last-child")) == ["0 burned"]
+}
+
+test "an exposed lie burns just the houses that its correction has reached" {
+  tab = open_with_big_lie()
+  click_and_watch(tab, "Check nothing tonight")
+  expect tab.texts(css(".clipping.bugle p"))[1..] == [
+    "Exposed The Lantern checked it.",
+    "The truth: Letter Arrives a Year Late",
+    "The correction has reached 10 of 19 readers.",
+  ]
+  expect tab.texts(css(".paper li:last-child")) == ["10 burned", "0 burned", "0 burned"]
+  flames = colors_by_house(tab, 7, -15.5, 2.5)
+  expect houses().filter(house => flames[house] == player.color) == within(7, 9, 2)
+}
+
+test "the next morning, rivals doubt a liar more, and burned doorsteps are shut" {
+  tab = open_with_big_lie()
+  click_and_watch(tab, "Check nothing tonight")
+  tab.click("Next morning")
+  tab.click("Claim 5 stars")
+  expect tab.texts(css(".figures dd"))[1] == "50%"
+  expect tab.count(css("option")) == 54
+  click_map(tab, place_of(7, 3))
+  click_map(tab, place_of(7, 9))
+  expect tab.value("Doorstep") == "3"
+}
+
+test "a double click doesn't make the next move too" {
+  tab = open_with_big_lie()
+  tab.double_click("Check The Comet’s Monday story")
+  wait(4s)
+  tab.double_click("Next morning")
+  expect tab.is_visible("Make today’s front page")
+  expect tab.texts(css(".paper.bugle li"))[0] == "19 coins"
+}
