@@ -1,8 +1,8 @@
 // The stories that are going round town.
 import ../parts { DeskHeading, Stars }
-import ../rules/game { day_names, story_lanes_a_day, sunday }
+import ../rules/game { day_names, sunday }
 import ../rules/headlines { headline }
-import ../rules/story { Story }
+import ../rules/story { Story, story_lanes_a_day }
 import ../session
 import ./emblems { Emblem }
 

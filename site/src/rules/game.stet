@@ -3,12 +3,10 @@ import random
 import ./cards { Card, Level, Subject }
 import ./paper { Paper }
 import ./standing { check_fee, distrusts, purse, wary_of }
-import ./story { Sale, Story }
+import ./story { Sale, Story, correction_lanes_a_night, story_lanes_a_day }
 import ./town { House, Town }
 
 pub const hand_size = 3
-pub const story_lanes_a_day = 3
-pub const correction_lanes_a_night = 2
 
 // Nothing is printed on Sunday, but gossip goes on, and so do checks.
 pub const sunday = 6

@@ -59,21 +59,29 @@ pub fn deliveries(stories: [Story], house: House, paper: Paper) -> Int {
   bought + set_straight
 }
 
-fn goodwill(stories: [Story], house: House, paper: Paper) -> Int {
-  if distrusts(stories, house, paper) { 0 } else { deliveries(stories, house, paper) }
+// When a household first bought a paper, if it ever has.
+fn first_bought(stories: [Story], house: House, paper: Paper) -> Int? {
+  stories
+    .filter_map(story => if story.paper == paper { story.time_of_sale(house) } else { none })
+    .min()
 }
 
-// A household is loyal to the trusted paper that it has had most from. A tie leaves it undecided.
+// Deliveries count first, and then how early the paper was bought.
+fn goodwill(stories: [Story], house: House, paper: Paper) -> (Int, Int) {
+  (deliveries(stories, house, paper), -(first_bought(stories, house, paper) else Int.max_value()))
+}
+
+// A household is loyal to the trusted paper that it has had most from. A tie goes to the one that
+// it bought first, and a dead heat leaves it undecided.
 pub fn favorite(stories: [Story], house: House) -> Paper? {
   claim if result is some(paper) { not distrusts(stories, house, paper) }
 
-  bugle = goodwill(stories, house, :bugle)
-  comet = goodwill(stories, house, :comet)
-  lantern = goodwill(stories, house, :lantern)
-  if bugle > max(comet, lantern) { return :bugle }
-  if comet > max(bugle, lantern) { return :comet }
-  if lantern > max(bugle, comet) { return :lantern }
-  none
+  suitors = Paper.all.filter(
+    paper => not distrusts(stories, house, paper) and deliveries(stories, house, paper) > 0
+  )
+  best = try suitors.max_by(paper => goodwill(stories, house, paper))
+  most = goodwill(stories, house, best)
+  if suitors.count(paper => goodwill(stories, house, paper) == most) == 1 { best } else { none }
 }
 
 pub fn opinions(stories: [Story]) -> List<Opinion> {

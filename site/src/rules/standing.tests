@@ -29,7 +29,19 @@ test "a cleared paper keeps its readers, and is paid the fee" {
   expect all[1].score() == 0
 }
 
-test "a household that has had as much from two papers is undecided" {
+test "a tie goes to the paper that got there first, until another brings more" {
+  var stories: List<Story> = [finished(:bugle, 3, 3), finished(:comet, 3, 3, doorstep: 3)]
+  expect favorite(stories, 1) == Paper.bugle and favorite(stories, 2) == Paper.comet
+  stories.push(finished(:comet, 1, 1, day: 1))
+  expect favorite(stories, 1) == Paper.comet
+}
+
+test "Tuesday's doorstep is reached before the fourth lane of Monday's story" {
+  stories = [finished(:bugle, 5, 5), finished(:comet, 1, 1, doorstep: 4, day: 1)]
+  expect favorite(stories, 3) == Paper.bugle and favorite(stories, 4) == Paper.comet
+}
+
+test "a dead heat leaves a household undecided" {
   stories = [finished(:bugle, 1, 1), finished(:lantern, 2, 2)]
   expect favorite(stories, 1) is none and favorite(stories, 2) == Paper.lantern
   expect favorite(stories, 63) is none

@@ -3,6 +3,9 @@ import ./cards { Card, Level, Subject }
 import ./paper { Paper }
 import ./town { House, Town }
 
+pub const story_lanes_a_day = 3
+pub const correction_lanes_a_night = 2
+
 // A household bought the story from its neighbor `from`, this many `lanes` from the first doorstep.
 pub data Sale { house: House, from: House, lanes: Size }
 
@@ -48,6 +51,13 @@ pub fn Story.is_exposed(self) -> Bool { @correction is not none }
 pub fn Story.is_cleared(self) -> Bool { @checker is not none and @correction is none }
 pub fn Story.is_spreading(self) -> Bool { @lanes_run < @claimed }
 pub fn Story.has_reader(self, house: House) -> Bool { @sales.any(sale => sale.house == house) }
+
+// When a household bought the story, on a clock that ticks for each printing and for each lane.
+pub fn Story.time_of_sale(self, house: House) -> Int? {
+  sale = try @sales.first_where(sale => sale.house == house)
+  nights_on_the_way = max(sale.lanes - 1, 0) / story_lanes_a_day
+  @day * (story_lanes_a_day + 1) + sale.lanes + nights_on_the_way
+}
 
 // Carries the story one lane farther. The `wary` don't trust its paper, so they neither buy it nor
 // pass it on.
