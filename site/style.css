@@ -15,11 +15,20 @@
   --radius: 3px;
   --font-sans: Georgia, "Times New Roman", serif;
   --font-heading: Georgia, "Times New Roman", serif;
+  --font-banner: Impact, "Arial Narrow", "Liberation Sans Narrow", sans-serif;
   --font-size: 16px;
 }
 
 html, body, .page { background: #f5eedd; color: var(--ink); }
 body { font-variant-numeric: lining-nums; }
+
+.outlined { border: 1px solid var(--ink); background: none; }
+.outlined:hover:enabled { background: var(--ink); color: white; }
+
+dialog { --row-background: var(--newsprint); --background: var(--newsprint); --card: var(--newsprint); --popover: var(--newsprint); border: 2px solid var(--ink); background: var(--newsprint); color: var(--ink); }
+dialog.wide { width: min(58rem, 100vw - 24px); max-width: none; }
+dialog > header { display: flex; align-items: center; justify-content: space-between; gap: 12px; }
+dialog > header h2 { margin: 0; font-size: 1.6rem; font-weight: 700; }
 
 .true { color: var(--green-ink); }
 .false { color: var(--red-ink); }

@@ -18,13 +18,6 @@ pub view DeskHeading(children: view()) {
   <h2 tabindex="-1" autofocus>children()</h2>
 }
 
-// The second half of a double click is ignored, since it may land on the next move's button.
-pub view MoveButton(move: Move, is_primary: Bool = true, children: view()) {
-  <button
-    class="move"
-    class.primary={is_primary}
-    on.click={if event.click_count < 2 { session.make(move) }}
-  >
-    children()
-  </button>
+pub view MoveButton(move: Move, children: view()) {
+  <button class="move primary" on.click={session.make(move)}>children()</button>
 }

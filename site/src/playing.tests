@@ -30,11 +30,15 @@ pub fn colors_by_house(
   layer: Str = "#town",
 ) -> List<Text> {
   wait(1s)
-  scale = map_scale(tab)
   invent_town(seed).households.map(home => {
-    color = tab.color_at(css(layer), (home.place.x + right) * scale, (home.place.y + down) * scale)
-    "#{color.r.hex(2)}{color.g.hex(2)}{color.b.hex(2)}"
+    color_on_map(tab, Point { x: home.place.x + right, y: home.place.y + down }, layer: layer)
   })
+}
+
+pub fn color_on_map(tab: BrowserTab, place: Point, layer: Str = "#town") -> Text {
+  scale = map_scale(tab)
+  color = tab.color_at(css(layer), place.x * scale, place.y * scale)
+  "#{color.r.hex(2)}{color.g.hex(2)}{color.b.hex(2)}"
 }
 
 // The houses that are at most this many lanes from a doorstep, found without the game's own code.
@@ -62,4 +66,21 @@ pub fn open_with_big_lie() -> BrowserTab {
 pub fn click_and_watch(tab: BrowserTab, label: Str) {
   tab.click(label)
   wait(4s)
+}
+
+// Plays a day for each claim, with the first card and the suggested doorstep, and checks nothing.
+pub fn play_days(tab: BrowserTab, claims: [Int]) {
+  for stars in claims {
+    tab.click("Claim {stars.with_noun("star", "stars")}")
+    click_and_watch(tab, "Print it face down")
+    click_and_watch(tab, "Check nothing tonight")
+    click_and_watch(tab, "Next morning")
+  }
+}
+
+// Plays the rest of the printing days, and then Sunday.
+pub fn play_week(tab: BrowserTab, claims: [Int]) {
+  play_days(tab, claims)
+  click_and_watch(tab, "Check nothing tonight")
+  click_and_watch(tab, "See the final map")
 }

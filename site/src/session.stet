@@ -38,8 +38,18 @@ fn first_game() -> Game {
 
 fn new_game(seed: Int) -> Game { Game(invent_town(seed), seed) }
 
+pub fn start(seed: Int) {
+  @game = new_game(seed)
+  move_on()
+}
+
+pub fn start_new_town() { start(Random.below(town_count)) }
+
 pub fn make(move: Move) {
-  if not play(edit @game, move) { return }
+  if play(edit @game, move) { move_on() }
+}
+
+fn move_on() {
   draft.clear()
   spotlight.clear()
   travel()

@@ -49,7 +49,7 @@ view Suspect(position: Size, printed: Story) {
         }
       </p>
       <button
-        class="small"
+        class="small outlined"
         aria-label="Check {printed.paper.title}’s {day_names[printed.day]} story"
         disabled={not session.game.can_check(player, position)}
         on.focus={spotlight.point_at(position)}

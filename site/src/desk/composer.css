@@ -60,7 +60,7 @@ h3 { margin: 0 0 8px; font-size: 0.95rem; font-style: italic; font-weight: 400; 
 .loudness-4 { font-size: 1.45rem; text-transform: uppercase; }
 
 .loudness-5 {
-  font-family: Impact, "Arial Narrow", "Liberation Sans Narrow", sans-serif;
+  font-family: var(--font-banner);
   font-size: 2.05rem;
   text-transform: uppercase;
 }

@@ -2,6 +2,7 @@
 import ../session
 import ./checking { Checking }
 import ./composer { Composer }
+import ./finale { Finale }
 import ./newsstand { Newsstand }
 import ./verdicts { Verdicts }
 
@@ -12,7 +13,7 @@ pub view Desk() {
       :spreading(_) => <Newsstand/>
       :checking => <Checking/>
       :correcting(_) | :resting => <Verdicts/>
-      :over => <p>"The week is over."</p>
+      :over => <Finale/>
     }
   </section>
 }

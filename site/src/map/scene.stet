@@ -5,6 +5,7 @@ import ../session
 import ../spotlight
 import ./buildings { draw_house, draw_windows }
 import ./fires { draw_fires }
+import ./labels { draw_outcome }
 import ./strokes { Pen, draw_at }
 import ./traffic { draw_courier, draw_payment }
 import ./trail { Trail, draw_pin, draw_trail }
@@ -23,6 +24,7 @@ pub fn draw_town(pen: Pen, seconds: F64, darkness: F64) {
   )
   if @lit_trail is some(lit) { draw_pin(pen, session.town, lit, seconds) }
   draw_traffic(pen, session.progress())
+  if session.game.phase == :over { draw_outcome(pen, session.standings) }
 }
 
 fn at_each_house(pen: Pen, draw: fn(House)) {

@@ -4,3 +4,5 @@ pub table Paper | title: Str    | editor: Str    | color: Literal {
   comet         | "The Comet"   | "Vesper Crake" | "#cc2f62"
   lantern       | "The Lantern" | "Ambrose Pell" | "#e0a010"
 }
+
+pub fn titles(papers: [Paper]) -> Text { papers.map(paper => paper.title).join(" and ") }

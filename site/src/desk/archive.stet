@@ -1,0 +1,77 @@
+// Every story of the week, beside what really happened.
+import fields
+import extra/data_table { column }
+import widgets/dialog
+import ../parts { Stars }
+import ../rules/cards { Level }
+import ../rules/game { day_names }
+import ../rules/headlines { headline }
+import ../rules/paper { Paper }
+import ../rules/story { Story }
+import ../session
+
+data Entry {
+  day: Int,
+  paper: Paper,
+  printed: Text,
+  happened: Text,
+  claimed: Level,
+  truth: Level,
+  readers: Int,
+  fate: Text,
+}
+
+Entry is fields.Fields
+
+pub view Archive(on.close) {
+  live columns = [
+    column("printed", "Headline"), column("day", "Day"), column("paper", "Paper"),
+    column("claimed", "Claim"), column("readers", "Readers"), column("fate", "Fate"),
+  ]
+  live entries = session.game.stories.map(entry_for)
+  live listing = data_table.table(@entries, entry => entry.printed, @columns)
+
+  <dialog.Dialog class="wide" aria-label="What really happened" on.close={on.close()}>
+    <header>
+      <h2>"What really happened"</h2>
+      <button on.click={on.close()}>"Close"</button>
+    </header>
+    <data_table.Table table={@listing} label="The week’s stories" cell={Cell}/>
+  </dialog.Dialog>
+}
+
+view Cell(entry: Entry, field: Text) {
+  match field {
+    "printed" => <div>
+      <b>{entry.printed}</b>
+      if entry.happened != entry.printed { <small>" Really: {entry.happened}"</small> }
+    </div>
+    "day" => "{day_names[entry.day]}"
+    "paper" => <span class="title {entry.paper.name}">{entry.paper.title}</span>
+    "claimed" => <Stars level={entry.claimed} truth={entry.truth}/>
+    "readers" => "{entry.readers}"
+    else => <span class={if entry.claimed > entry.truth { "false" } else { "true" }}>
+      {entry.fate}
+    </span>
+  }
+}
+
+fn entry_for(one: Story) -> Entry {
+  Entry {
+    day: one.day,
+    paper: one.paper,
+    printed: headline(one.subject(), one.claimed),
+    happened: headline(one.subject(), one.truth()),
+    claimed: one.claimed,
+    truth: one.truth(),
+    readers: one.takings,
+    fate: fate(one.is_honest(), one.checker is not none),
+  }
+}
+
+table fate(is_honest: Bool, was_checked: Bool) -> Str {
+  true  | false => "Honest"
+  true  | true  => "Cleared"
+  false | false => "Got away"
+  false | true  => "Exposed"
+}

@@ -1,0 +1,83 @@
+// The desk at the end of the week.
+import ../parts { DeskHeading }
+import ../rules/headlines { headline }
+import ../rules/moves { player }
+import ../rules/paper { Paper, titles }
+import ../rules/rivals { temper }
+import ../rules/standing { Standing, burners, winners }
+import ../rules/town { house_count }
+import ../session
+import ./archive { Archive }
+import ./newsstand { Clipping }
+
+pub view Finale() {
+  var is_archive_open = false
+
+  <Outcome/>
+  <div class="pile">
+    <ol class="ranking">
+      for one in session.standings.sorted_by(other => -other.score()) { <Character one={one}/> }
+    </ol>
+    <BestLie/>
+  </div>
+  <button class="outlined" on.click={@is_archive_open = true}>"Turn over every card"</button>
+  <footer>
+    <button class="outlined" on.click={session.start(session.game.seed)}>"Replay this town"</button>
+    <button class="primary" on.click={session.start_new_town()}>"Play a new town"</button>
+  </footer>
+  if @is_archive_open { <Archive on.close={@is_archive_open = false}/> }
+}
+
+view Outcome() {
+  won = winners(session.standings)
+  burned = burners(session.standings)
+
+  <div class="outcome">
+    <p class="kicker">"Final edition"</p>
+    <DeskHeading>
+      if won == [player] {
+        "You win the town!"
+      } else {
+        "{titles(won)} {if won.size == 1 { "wins" } else { "share" }} the town"
+      }
+    </DeskHeading>
+    <p class="burner">
+      if burned.first() is some(worst) {
+        lost = session.standings[Int(worst)].burned
+        each_one = if burned.size > 1 { "each " } else { "" }
+        "{titles(burned)} burned it, {each_one}losing {lost} of {house_count} households."
+      } else {
+        "Nobody burned it. The town still believes every word."
+      }
+    </p>
+  </div>
+}
+
+view Character(one: Standing) {
+  own = session.game.stories.filter(printed => printed.paper == one.paper)
+  lies = own.count(printed => not printed.is_honest())
+  who = if one.paper == player {
+    "You"
+  } else {
+    "{one.paper.editor}, {temper(session.game.seed, one.paper).label},"
+  }
+
+  <li class="{one.paper.name}">
+    <b>"{one.paper.title}, {one.score().with_noun("point", "points")}"</b>
+    if lies == 0 {
+      "{who} never once exaggerated."
+    } else {
+      "{who} exaggerated {lies} of {own.size} stories and got away with {lies - one.exposed}."
+    }
+  </li>
+}
+
+view BestLie() {
+  unchecked = session.game.stories.filter(one => not one.is_honest() and not one.is_exposed())
+  best = unchecked.max_by(one => one.takings) else return
+
+  <Clipping printed={best}>
+    <p>"The biggest lie that got away fooled {best.takings.with_noun("reader", "readers")}."</p>
+    <p>"The truth: " <i>{headline(best.subject(), best.truth())}</i></p>
+  </Clipping>
+}

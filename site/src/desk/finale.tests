@@ -1,0 +1,65 @@
+import test_tabs { css }
+import ../playing { click_and_watch, color_on_map, open_town, play_days, play_week }
+import ../rules/point { Point }
+
+with test_tabs
+
+test "the final edition and the map agree with the week's stories" {
+  set_time_limit(120s)
+  tab = open_town(7)
+  play_week(tab, [3, 4, 3, 3, 5, 4])
+  expect tab.texts(css(".outcome h2, .burner"))
+    == ["The Lantern wins the town", "The Bugle burned it, losing 44 of 64 households."]
+  expect tab.texts(css(".ranking li")) == [
+    "The Lantern, 218 points Ambrose Pell, a stickler, exaggerated 1 of 6 stories and got away with 1.",
+    "The Comet, 214 points Vesper Crake, a chancer, exaggerated 3 of 6 stories and got away with 2.",
+    "The Bugle, 171 points You exaggerated 3 of 6 stories and got away with 1.",
+  ]
+  expect tab.texts(css(".clipping h3")) == ["Sheep Board the Morning Train"]
+  expect color_on_map(tab, Point { x: 82.0, y: 53.0 }) == Paper.lantern.color
+  expect color_on_map(tab, Point { x: 878.0, y: 589.0 }) == Paper.bugle.color
+
+  tab.click("Turn over every card")
+  expect tab.count(css("tbody tr")) == 18
+  expect tab.texts(css("tbody tr", showing: "The Bugle")) == [
+    "Postman Reads Your Postcards Really: Letter Arrives a Year Late Monday The Bugle ★★☆ 23 Exposed",
+    "Shed Sighted Over France Tuesday The Bugle ★★★★ 31 Honest",
+    "Pale Figure Seen in Library Wednesday The Bugle ★★★ 23 Honest",
+    "Pike Drags Angler Into River Really: Angler Catches Nothing Thursday The Bugle ★☆☆ 23 Got away",
+    "Next Tuesday Has Been Canceled Friday The Bugle ★★★★★ 24 Cleared",
+    "Mayor Bet Treasury on Darts Really: Mayor Mislays Hat Saturday The Bugle ★☆☆☆ 21 Exposed",
+  ]
+  tab.click("Close")
+
+  // The Bugle has its first ten coins, one from each of those readers, and Friday's fee.
+  expect tab.texts(css(".paper.bugle li"))[0] == "{10 + 23 + 31 + 23 + 23 + 24 + 21 + 10} coins"
+
+  tab.click("Replay this town")
+  expect tab.texts(css(".score")) == ["10", "10", "10"] and tab.is_visible("Old Prattle")
+}
+
+test "a paper that never exaggerates never burns anyone" {
+  set_time_limit(120s)
+  tab = open_town(1)
+  name = tab.texts(css(".dateline strong"))
+  play_week(tab, [3, 5, 2, 4, 1, 2])
+  expect tab.is_visible("You win the town!")
+  expect tab.has_text(css(".ranking .bugle"), "You never once exaggerated.")
+  expect tab.count(css(".paper.bugle .cleared")) > 0
+  expect tab.texts(css(".paper.bugle li"))[2] == "0 burned"
+  tab.click("Play a new town")
+  expect tab.texts(css(".score")) == ["10", "10", "10"]
+    and tab.texts(css(".dateline strong")) != name
+}
+
+test "a paper that has burned the whole town can still finish the week" {
+  set_time_limit(120s)
+  tab = open_town(33)
+  play_days(tab, [5, 5, 5, 5, 5])
+  for label in ["Leave the presses cold", "Check nothing tonight", "Next morning"] {
+    click_and_watch(tab, label)
+  }
+
+  play_week(tab, [])
+  expect tab.texts(css(".burner")) == ["The Bugle burned it, losing 64 of 64 households."]
+}
