@@ -24,6 +24,8 @@ h1 {
 
 h1 em { font-weight: 400; }
 
+.tools { display: flex; flex-wrap: wrap; }
+
 .dateline {
   display: flex;
   flex-basis: 100%;

@@ -1,3 +1,7 @@
+import browser
+import icons { Icon }
+import widgets/dialog
+import widgets/toasts
 import widgets/tooltips
 import ./desk/desk { Desk }
 import ./map/town_map { TownMap }
@@ -14,12 +18,22 @@ view Page() {
       <Scoreboard/>
     </main>
     <tooltips.Tooltips/>
+    <toasts.ToastList/>
+    <dialog.ConfirmDialog/>
   </div>
 }
 
 view Masthead() {
   <header>
     <h1>"The Correction " <em>"Comes Later"</em></h1>
+    <div class="tools">
+      <button class="ghost small" on.click={await share_town()}>
+        <Icon name={icons.link}/>"Share"
+      </button>
+      <button class="ghost small" on.click={await leave_town()}>
+        <Icon name={icons.map}/>"New town"
+      </button>
+    </div>
     <div class="dateline">
       <strong>{session.town.name}</strong>
       <ol aria-label="The week">
@@ -31,4 +45,27 @@ view Masthead() {
       </ol>
     </div>
   </header>
+}
+
+fn share_town() {
+  link = "{window.location.origin}/?town={session.game.seed}"
+  if await Clipboard.write(link) {
+    toasts.show("Link copied. It opens this town, with the same cards.")
+  } else {
+    toasts.show("This town is at {link}", duration: 0s)
+  }
+}
+
+fn leave_town() {
+  if not session.game.stories.is_empty() and session.game.phase != :over {
+    is_sure = await dialog.confirm(
+      "Leave {session.town.name}?",
+      detail: "This week’s game will be lost.",
+      accept: "Leave",
+      decline: "Stay",
+    )
+    if not is_sure { return }
+  }
+
+  session.start_new_town()
 }

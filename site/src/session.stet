@@ -1,11 +1,10 @@
 // The game that's on the page.
 import router
+import storage
 import ./draft
 import ./rules/couriers { Courier, couriers_between }
-import ./rules/game { Game }
-import ./rules/moves { Move, play }
+import ./rules/moves { History, Move, play }
 import ./rules/standing
-import ./rules/survey { invent_town }
 import ./spotlight
 
 const town_count = 1_000_000
@@ -23,33 +22,44 @@ pub data Leg {
   time: Duration = story_time,
 }
 
-pub var game = first_game()
+live saved = storage.slot("game", History { seed: 0 })
+var history = opening_history()
+
+pub var game = @history.replay()
 pub var leg = Leg {}
 
 pub live town = @game.town
 pub live opinions = standing.opinions(@game.stories)
 pub live standings = standing.standings(@game.stories)
 
-// An address such as /?town=7 gives everyone the same town and the same cards.
-fn first_game() -> Game {
+// An address such as /?town=7 gives everyone the same town and the same cards. The saved game goes
+// on unless the address names a different town.
+fn opening_history() -> History {
   linked = (router.query("town") else "").to_int()
-  new_game(linked else Random.below(town_count))
+  if @saved.found is some(kept) and (linked is none or linked == kept.seed) { return kept }
+  History { seed: linked else Random.below(town_count) }
 }
 
-fn new_game(seed: Int) -> Game { Game(invent_town(seed), seed) }
-
 pub fn start(seed: Int) {
-  @game = new_game(seed)
+  @history = History { seed }
+  @game = @history.replay()
   move_on()
 }
 
-pub fn start_new_town() { start(Random.below(town_count)) }
+pub fn start_new_town() {
+  // If the address still named a town, a reload would go back there.
+  router.replace("/")
+  start(Random.below(town_count))
+}
 
 pub fn make(move: Move) {
-  if play(edit @game, move) { move_on() }
+  if not play(edit @game, move) { return }
+  @history.moves.push(move)
+  move_on()
 }
 
 fn move_on() {
+  @saved.set(@history)
   draft.clear()
   spotlight.clear()
   travel()

@@ -1,5 +1,5 @@
-import test_tabs { css, wait }
-import ./playing { open_town, within }
+import test_tabs { css, open_blank_tab, wait }
+import ./playing { click_and_watch, open_town, open_with_big_lie, within }
 
 with test_tabs
 
@@ -13,4 +13,54 @@ test "readers pay as the story reaches them, a lane at a time" {
     expect tab.texts(css(".paper.bugle li"))[0] == "{10 + within(7, 9, lanes).size} coins"
     wait(750ms)
   }
+}
+
+test "a reload in the middle of the night neither undoes a check nor repeats it" {
+  tab = open_with_big_lie()
+  tab.click("Check The Comet’s Monday story")
+  tab.visit("/")
+  expect tab.texts(css(".paper li:first-child")) == ["19 coins", "35 coins", "13 coins"]
+  expect tab.is_visible("Old Prattle") and tab.is_visible("Next morning")
+}
+
+test "leaving town asks first, and stops the gossip that was under way" {
+  tab = open_town(7)
+  tab.click("Print it face down")
+  tab.click("New town")
+  tab.click("Stay")
+  expect tab.is_visible("Old Prattle") and tab.is_visible("Read all about it!")
+  tab.click("New town")
+  click_and_watch(tab, "Leave")
+  expect tab.texts(css(".score")) == ["10", "10", "10"] and not tab.is_visible("Old Prattle")
+  name = tab.texts(css(".dateline strong"))
+  tab.reload()
+  expect tab.texts(css(".dateline strong")) == name
+}
+
+test "looking at a friend's town doesn't lose the saved game" {
+  tab = open_with_big_lie()
+  tab.click("Share")
+  expect (tab.copied() else "").ends_with("/?town=7")
+  tab.visit("/?town=8")
+  expect tab.texts(css(".score")) == ["10", "10", "10"]
+  tab.visit("/")
+  expect tab.is_visible("Do you believe them?")
+}
+
+test "two tabs each play their own game, and the last to move is saved" {
+  (first, second) = (open_town(7), open_town(7))
+  first.click("Claim 1 star")
+  first.click("Print it face down")
+  second.click("Claim 5 stars")
+  click_and_watch(second, "Print it face down")
+  expect first.texts(css(".paper.bugle button")) == ["1 ★"]
+  first.reload()
+  expect first.texts(css(".papers")) == second.texts(css(".papers"))
+}
+
+test "a damaged save, or a senseless address, gives a fresh game" {
+  tab = open_blank_tab()
+  tab.store(:local, "game", each("nonsense", `{"seed":7,"moves":["sleep",{"check":99}]}`))
+  tab.visit(each("/?town=pickle", "/?town=-9223372036854775808"))
+  expect tab.texts(css(".score")) == ["10", "10", "10"]
 }

@@ -1,4 +1,5 @@
 // A week in the town: whose turn it is to do what, and which moves are allowed.
+import json { Json }
 import random
 import ./cards { Card, Level, Subject }
 import ./paper { Paper }
@@ -20,6 +21,7 @@ pub const day_names: List<Text> = [
 pub type Phase = printing | spreading(Size) | checking | correcting(Size) | resting | over
 
 pub data Edition { subject: Subject, claimed: Level, doorstep: House }
+pub Edition is Json
 
 pub type Game {
   // The cards that each paper has yet to print. The first few are its hand.

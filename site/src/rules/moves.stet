@@ -1,11 +1,27 @@
 // The player's moves, and the rivals' answers. A seed and a list of moves make a whole game.
+import json { Json }
 import ./game { Edition, Game }
 import ./paper { Paper }
 import ./rivals { choose_check, choose_edition }
+import ./survey { invent_town }
 
 pub const player = Paper.bugle
 
 pub type Move = print(Edition) | print_nothing | check(Size) | check_nothing | sleep
+pub Move is Json
+
+pub data History { seed: Int, moves: List<Move> = [] }
+pub History is Json
+
+// It skips any move that isn't allowed, so a saved game can't be edited to break the rules.
+pub fn History.replay(self) -> Game {
+  var game = Game(invent_town(@seed), @seed)
+  for move in @moves {
+    if play(edit game, move) { settle(edit game) }
+  }
+
+  game
+}
 
 // Returns false, and changes nothing, if the move isn't allowed now.
 pub fn play(edit game: Game, move: Move) -> Bool {
