@@ -6,6 +6,7 @@
   --ink: #29231e;
   --faded-ink: #665c50;
   --newsprint: #fffaf0;
+  --page: #f5eedd;
   --hairline: #cdc2aa;
   --red-ink: #b3261e;
   --green-ink: #23693c;
@@ -19,7 +20,7 @@
   --font-size: 16px;
 }
 
-html, body, .page { background: #f5eedd; color: var(--ink); }
+html, body, .page { background: var(--page); color: var(--ink); }
 body { font-variant-numeric: lining-nums; }
 
 .outlined { border: 1px solid var(--ink); background: none; }
@@ -40,4 +41,9 @@ dialog > header h2 { margin: 0; font-size: 1.6rem; font-weight: 700; }
 
 @media (prefers-reduced-motion: reduce) {
   * { animation: none !important; transition: none !important; }
+}
+
+/* This keeps whatever has the focus out from under a phone's map. */
+@media (max-width: 560px) and (min-height: 600px) {
+  html { scroll-padding-top: calc(62.5vw + 70px); }
 }

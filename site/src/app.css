@@ -1,6 +1,6 @@
 /* The width follows the window's height, so that the map and the scores fit without scrolling. */
 .page {
-  max-width: max(1080px, (100dvh - 262px) * 1.6 + 450px);
+  max-width: max(1170px, (100dvh - 272px) * 1.6 + 450px);
   margin: 0 auto;
   padding: 8px 20px 12px;
 }
@@ -45,11 +45,11 @@ li[aria-current="date"] { background: var(--ink); color: var(--newsprint); font-
 main {
   display: grid;
   grid-template: "map desk" auto "papers desk" 1fr / minmax(0, 1fr) 390px;
-  gap: 10px 22px;
+  gap: 7px 22px;
 }
 
 @media (max-width: 900px) {
   .page { padding-inline: 12px; }
-  main { grid-template: "map" "desk" "papers" / minmax(0, 1fr); gap: 14px; }
+  main { display: flex; flex-direction: column; gap: 14px; }
   li:not([aria-current="date"]) { display: none; }
 }

@@ -4,6 +4,7 @@ import widgets/dialog
 import widgets/toasts
 import widgets/tooltips
 import ./desk/desk { Desk }
+import ./help { Help }
 import ./map/town_map { TownMap }
 import ./rules/game { day_names }
 import ./scoreboard { Scoreboard }
@@ -24,9 +25,14 @@ view Page() {
 }
 
 view Masthead() {
+  var is_help_open = false
+
   <header>
     <h1>"The Correction " <em>"Comes Later"</em></h1>
     <div class="tools">
+      <button class="ghost small" on.click={@is_help_open = true}>
+        <Icon name={icons.book_open}/>"How to play"
+      </button>
       <button class="ghost small" on.click={await share_town()}>
         <Icon name={icons.link}/>"Share"
       </button>
@@ -45,6 +51,7 @@ view Masthead() {
       </ol>
     </div>
   </header>
+  if @is_help_open { <Help on.close={@is_help_open = false}/> }
 }
 
 fn share_town() {

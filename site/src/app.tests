@@ -1,7 +1,28 @@
 import test_tabs { css, open_tab }
+import ./playing { click_and_watch, open_town }
 
 test "the page opens on Monday, with the town drawn" with test_tabs {
   tab = open_tab("/")
   expect tab.texts(css("[aria-current=date]")) == ["Monday"]
   expect tab.color_at(css("#ground"), 400.0, 250.0).a == 255
+}
+
+test "reading the rules leaves a half-made front page as it was" with test_tabs {
+  tab = open_town(7)
+  tab.click("Claim 4 stars")
+  tab.click("How to play")
+  expect tab.texts(css(".deck .stars")).map(stars => stars.char_count()) == [1, 1, 1, 2, 2, 3, 4, 5]
+  tab.press("escape")
+  expect tab.attribute("Claim 4 stars", "aria-pressed") == "true"
+}
+
+test "a whole day fits a phone, and the focus follows the desk" with test_tabs {
+  tab = open_town(7)
+  tab.resize(360, 740)
+  for label in ["Claim 5 stars", "Print it face down", "Check nothing tonight", "Next morning"] {
+    click_and_watch(tab, label)
+    expect not tab.overflows_horizontally(css("html"))
+  }
+
+  expect tab.is_focused(css(".desk h2"))
 }

@@ -38,8 +38,10 @@ pub fn choose_card(card: Card) {
 
 pub fn choose_claim(level: Level) { @chosen_claim = level }
 
+pub fn can_start_at(house: House) -> Bool { @front_page is not none and @doorsteps.has(house) }
+
 pub fn choose_doorstep(house: House) {
-  if @front_page is not none and @doorsteps.has(house) { @chosen_doorstep = house }
+  if can_start_at(house) { @chosen_doorstep = house }
 }
 
 pub fn clear() {

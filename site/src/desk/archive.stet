@@ -34,7 +34,7 @@ pub view Archive(on.close) {
   <dialog.Dialog class="wide" aria-label="What really happened" on.close={on.close()}>
     <header>
       <h2>"What really happened"</h2>
-      <button on.click={on.close()}>"Close"</button>
+      <button class="outlined" on.click={on.close()}>"Close"</button>
     </header>
     <data_table.Table table={@listing} label="The week’s stories" cell={Cell}/>
   </dialog.Dialog>

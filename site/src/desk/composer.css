@@ -30,7 +30,7 @@ h3 { margin: 0 0 8px; font-size: 0.95rem; font-style: italic; font-weight: 400; 
 }
 
 .hand :global(svg) { width: 34px; height: 34px; stroke-width: 1.3; }
-.truth { font-size: 0.95rem; font-weight: 700; line-height: 1.15; }
+.truth { font-size: 0.95rem; font-weight: 700; line-height: 1.15; text-wrap: balance; }
 
 .claims { display: flex; border: 1px solid var(--ink); border-bottom: 0; }
 .claims button { flex: auto; min-height: 38px; padding: 0 8px; border-radius: 0; font-size: 0.85rem; text-align: center; }
@@ -75,3 +75,11 @@ h3 { margin: 0 0 8px; font-size: 0.95rem; font-style: italic; font-weight: 400; 
 .figures dd { margin: 0; font-size: 1.6rem; font-weight: 700; line-height: 1.1; }
 
 .advice { font-size: 0.92rem; line-height: 1.3; }
+
+@media (max-height: 780px) {
+  h3 { margin-bottom: 4px; }
+  .hand button { min-height: 112px; padding-block: 6px; }
+  .hand :global(svg) { width: 22px; height: 22px; }
+  .front-page { min-height: 104px; }
+  .figures { padding: 2px 0; }
+}

@@ -13,6 +13,12 @@ import ./emblems { Emblem }
 
 pub view Composer() {
   <DeskHeading>"Make today’s front page"</DeskHeading>
+  if session.game.day == 0 {
+    <p class="advice">
+      "You edit the Bugle. Bigger claims sell more papers, but a rival may check them. "
+      "The top score on Sunday wins."
+    </p>
+  }
   if draft.front_page is some(page) {
     edition = Edition { subject: page.subject(), claimed: page.claimed, doorstep: page.doorstep }
     <Hand page={page}/>

@@ -3,7 +3,7 @@ import browser
 import ../rules/paper { Paper, titles }
 import ../rules/point { Point }
 import ../rules/standing { Standing, burners, winners }
-import ../rules/town { map_height, map_width }
+import ../rules/town { Household, map_height, map_width }
 import ./strokes { Pen, box, draw_at, fill, ink, newsprint, serif, stroke }
 
 // Two plaques, in opposite corners, say who won the town and who burned it.
@@ -33,4 +33,14 @@ fn draw_plaque(pen: Pen, caption: Str, papers: [Paper], background: Str, letteri
   pen.fill_text(caption, 0, -11)
   pen.font = "bold 23px {serif}"
   pen.fill_text(if papers.is_empty() { "Nobody" } else { titles(papers) }, 0, 11, 140)
+}
+
+pub fn draw_name(pen: Pen, household: Household) {
+  draw_at(pen, household.place, () => {
+    box(pen, -38.0, 16.0, 76.0, 19.0)
+    fill(pen, ink)
+    pen.fill_style = newsprint
+    pen.font = "bold 14px {serif}"
+    pen.fill_text(household.name, 0, 30, 70)
+  })
 }

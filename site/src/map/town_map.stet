@@ -6,28 +6,43 @@ import ../rules/standing { Opinion }
 import ../rules/town { House, houses, map_height, map_width }
 import ../session
 import ../spotlight
+import ./caption { Caption }
 import ./ground { draw_ground }
+import ./labels { draw_name }
 import ./landscape { Landscape }
 import ./scene { draw_town }
 import ./strokes { Pen, draw_at }
 
 live scenery = Landscape(session.town)
 
+var pointed_at: House? = none
+
 pub view TownMap() {
-  // The desk has a list of doorsteps, for those who can't click on one.
-  <div
-    class="map"
-    role="presentation"
-    on.click={if house_under(event) is some(house) { draft.choose_doorstep(house) }}
-  >
-    <canvas id="ground" aria-hidden="true" on.mount={await paint_ground(element)}></canvas>
-    <canvas
-      id="town"
-      role="img"
-      aria-label="Map of {session.town.name}"
-      on.mount={await paint_town(element)}
-    ></canvas>
+  <div class="map-and-caption">
+    // The desk has a list of doorsteps, for those who can't click on one.
+    <div
+      class="map"
+      class.can-pick={if @pointed_at is some(house) { draft.can_start_at(house) } else { false }}
+      role="presentation"
+      on.click={pick(event)}
+      on.pointermove={@pointed_at = house_under(event)}
+      on.pointerleave={@pointed_at = none}
+    >
+      <canvas id="ground" aria-hidden="true" on.mount={await paint_ground(element)}></canvas>
+      <canvas
+        id="town"
+        role="img"
+        aria-label="Map of {session.town.name}"
+        on.mount={await paint_town(element)}
+      ></canvas>
+    </div>
+    <Caption house={@pointed_at}/>
   </div>
+}
+
+fn pick(event: PointerEvent) {
+  @pointed_at = house_under(event)
+  if @pointed_at is some(house) { draft.choose_doorstep(house) }
 }
 
 fn house_under(event: PointerEvent) -> House? {
@@ -58,7 +73,9 @@ fn paint_town(canvas: HTMLCanvasElement) {
     wipe(canvas, pen)
     darkness = fade(darkness, seconds - last_frame)
     last_frame = seconds
-    draw_town(pen, seconds, darkness)
+    is_calm = Window.matches_media("(prefers-reduced-motion: reduce)")
+    draw_town(pen, if is_calm { 0.0 } else { seconds }, darkness)
+    if @pointed_at is some(house) { draw_name(pen, session.town.households[house]) }
   }
 }
 
