@@ -51,5 +51,6 @@ main {
 @media (max-width: 900px) {
   .page { padding-inline: 12px; }
   main { display: flex; flex-direction: column; gap: 14px; }
+  .tools button { padding-inline: 7px; }
   li:not([aria-current="date"]) { display: none; }
 }

@@ -9,6 +9,7 @@ import ./map/town_map { TownMap }
 import ./rules/game { day_names }
 import ./scoreboard { Scoreboard }
 import ./session
+import ./sound
 
 view Page() {
   <div class="page light">
@@ -38,6 +39,13 @@ view Masthead() {
       </button>
       <button class="ghost small" on.click={await leave_town()}>
         <Icon name={icons.map}/>"New town"
+      </button>
+      <button
+        class="ghost small icon"
+        aria-label={if sound.is_on { "Mute" } else { "Unmute" }}
+        on.click={sound.toggle()}
+      >
+        <Icon name={if sound.is_on { icons.volume_2 } else { icons.volume_x }}/>
       </button>
     </div>
     <div class="dateline">

@@ -26,3 +26,15 @@ test "a whole day fits a phone, and the focus follows the desk" with test_tabs {
 
   expect tab.is_focused(css(".desk h2"))
 }
+
+test "the page stays muted after a reload" with test_tabs {
+  tab = open_town(7)
+  tab.click("Mute")
+  tab.reload()
+  expect tab.is_visible("Unmute")
+}
+
+test "clicking about at random breaks nothing" with test_tabs {
+  set_time_limit(120s)
+  open_town(each(7, 12)).run_random_steps(60)
+}

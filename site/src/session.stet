@@ -5,6 +5,7 @@ import ./draft
 import ./rules/couriers { Courier, couriers_between }
 import ./rules/moves { History, Move, play }
 import ./rules/standing
+import ./sound
 import ./spotlight
 
 const town_count = 1_000_000
@@ -55,7 +56,22 @@ pub fn start_new_town() {
 pub fn make(move: Move) {
   if not play(edit @game, move) { return }
   @history.moves.push(move)
+  if move is :print(_) { sound.press() }
+  if move is :check(_) | :check_nothing { sound_verdicts() }
   move_on()
+}
+
+fn sound_verdicts() {
+  if @game.checked_today.any(position => @game.stories[position].is_exposed()) {
+    sound.exposed()
+  } else if not @game.checked_today.is_empty() {
+    sound.cleared()
+  }
+}
+
+fn sound_arrivals() {
+  first = @leg.arrived.first() else return
+  if first.is_correction { sound.knock() } else { sound.coins(@leg.arrived.size) }
 }
 
 fn move_on() {
@@ -84,6 +100,7 @@ action travel() {
 fn set_out(traveling: List<Courier>) {
   time = if @game.phase is :correcting(_) { correction_time } else { story_time }
   @leg = Leg { traveling, arrived: @leg.traveling, start: Clock.monotonic(), time }
+  sound_arrivals()
 }
 
 // How far along their lanes the couriers are, from 0 to 1.
