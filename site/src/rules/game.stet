@@ -76,7 +76,7 @@ pub fn Game.check(edit self, checker: Paper, position: Size) -> Bool {
 
   // An honest story never loses readers to a check: it keeps its sales, and nobody's trust changes.
   claim if result { @stories[position].sales == old @stories[position].sales }
-  claim if result and @stories[position].is_honest() {
+  claim if result and @stories[position].claimed <= @stories[position].truth() {
     every house: House {
       every paper: Paper {
         distrusts(@stories, house, paper) == distrusts(old @stories, house, paper)

@@ -28,6 +28,10 @@ pub type Story {
     every earlier in 0..later { @sales[earlier].house != @sales[later].house }
   }
   claim @takings == @sales.size
+  // Nothing ever takes a sale back.
+  claim every method {
+    @sales.size >= old @sales.size and @sales[..old @sales.size] == old @sales
+  }
   // A story goes no farther than its claim.
   claim @lanes_run <= @claimed and every sale in @sales { sale.lanes <= @lanes_run }
   // There's a correction exactly when an exaggeration has been checked.
@@ -62,7 +66,6 @@ pub fn Story.time_of_sale(self, house: House) -> Int? {
 // Carries the story one lane farther. The `wary` don't trust its paper, so they neither buy it nor
 // pass it on.
 pub fn Story.spread(edit self, town: Town, wary: Set<House>) {
-  claim @sales.size >= old @sales.size and @sales[..old @sales.size] == old @sales
   claim every i in old @sales.size..@sales.size { not wary.has(@sales[i].house) }
 
   if not @is_spreading() { return }
@@ -76,6 +79,10 @@ pub fn Story.spread(edit self, town: Town, wary: Set<House>) {
 }
 
 fn Story.offer(edit self, house: House, from: House) {
+  // A new reader pays one coin, and an old one pays nothing.
+  claim @has_reader(house)
+  claim @takings == old @takings + if old @has_reader(house) { 0 } else { 1 }
+
   if @has_reader(house) { return }
   @sales.push(Sale { house, from, lanes: @lanes_run })
   @takings += 1
@@ -102,6 +109,9 @@ pub fn Story.chase(edit self) {
 // The sales that the correction has caught up with.
 pub fn Story.corrected(self) -> List<Sale> {
   claim if @is_honest() { result.is_empty() }
+  claim if @correction is some(walked) {
+    every sale in @sales { result.has(sale) == (sale.lanes <= walked) }
+  }
 
   walked = @correction else return []
   @sales.filter(sale => sale.lanes <= walked)
