@@ -1,7 +1,9 @@
 import test_tabs { css, wait }
 import ../playing {
-  click_and_watch, click_map, colors_by_house, open_with_big_lie, place_of, within,
+  click_and_watch, click_map, colors_by_house, open_town, open_with_big_lie, place_of, play_days,
+  within,
 }
+import ../rules/paper { Paper }
 import ../rules/town { houses }
 
 with test_tabs
@@ -56,4 +58,37 @@ test "a double click doesn't make the next move too" {
   tab.double_click("Next morning")
   expect tab.is_visible("Make today’s front page")
   expect tab.texts(css(".paper.bugle li"))[0] == "19 coins"
+}
+
+test "catching a rival's lie burns its readers, and the story can't be checked again" {
+  tab = open_town(12)
+  play_days(tab, [4])
+  click_and_watch(tab, "Print it face down")
+  click_and_watch(tab, "Check The Comet’s Tuesday story")
+  expect tab.has_text(css(".clipping.comet"), "Exposed You checked it.")
+  fires = colors_by_house(tab, 12, 2.5, 10.5).count(color => color == Paper.comet.color)
+  expect fires > 0 and tab.texts(css(".paper.comet li"))[2] == "{fires} burned"
+  expect tab.has_text(css(".clipping.comet"), "The correction has reached {fires} of")
+  click_and_watch(tab, "Next morning")
+  click_and_watch(tab, "Print it face down")
+  expect not tab.is_visible("Check The Comet’s Tuesday story")
+}
+
+test "an editor who hasn't the fee is told so" {
+  tab = open_town(7)
+  for label in [
+    "Claim 1 star",
+    "Print it face down",
+    "Check The Comet’s Monday story",
+    "Next morning",
+  ] {
+    click_and_watch(tab, label)
+  }
+
+  tab.click("Claim 1 star")
+  dead_end = houses().first_where(house => within(7, house, 1).size == 2) else panic("there's one")
+  click_map(tab, place_of(7, dead_end))
+  click_and_watch(tab, "Print it face down")
+  expect tab.has_text(css(".desk"), "A check costs 10 coins, and you have 7.")
+  expect tab.is_disabled("Check The Lantern’s Tuesday story")
 }
