@@ -26,7 +26,16 @@ body { font-variant-numeric: lining-nums; }
 .outlined { border: 1px solid var(--ink); background: none; }
 .outlined:hover:enabled { background: var(--ink); color: white; }
 
-dialog { --row-background: var(--newsprint); --background: var(--newsprint); --card: var(--newsprint); --popover: var(--newsprint); border: 2px solid var(--ink); background: var(--newsprint); color: var(--ink); }
+dialog {
+  --row-background: var(--newsprint);
+  --background: var(--newsprint);
+  --card: var(--newsprint);
+  --popover: var(--newsprint);
+  border: 2px solid var(--ink);
+  background: var(--newsprint);
+  color: var(--ink);
+}
+
 dialog.wide { width: min(58rem, 100vw - 24px); max-width: none; }
 dialog > header { display: flex; align-items: center; justify-content: space-between; gap: 12px; }
 dialog > header h2 { margin: 0; font-size: 1.6rem; font-weight: 700; }

@@ -18,10 +18,26 @@
 
 header { display: flex; align-items: center; justify-content: space-between; }
 h2 { margin: 0; color: var(--paper-text); font-size: 1.15rem; font-weight: 700; line-height: 1.1; }
-h2 small { display: block; color: var(--faded-ink); font-size: 0.8rem; font-style: italic; font-weight: 400; }
+
+h2 small {
+  display: block;
+  color: var(--faded-ink);
+  font-size: 0.8rem;
+  font-style: italic;
+  font-weight: 400;
+}
+
 .score { font-size: 2rem; font-weight: 700; line-height: 1; }
 
-ul { display: flex; flex-wrap: wrap; justify-content: space-between; margin: 0; padding: 0; list-style: none; }
+ul {
+  display: flex;
+  flex-wrap: wrap;
+  justify-content: space-between;
+  margin: 0;
+  padding: 0;
+  list-style: none;
+}
+
 li { display: flex; align-items: center; gap: 3px; margin: 0; font-size: 0.82rem; }
 li :global(svg) { width: 13px; height: 13px; }
 

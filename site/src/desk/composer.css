@@ -1,6 +1,11 @@
 h3 { margin: 0 0 8px; font-size: 0.95rem; font-style: italic; font-weight: 400; }
 
-.hand { display: grid; grid-template-columns: repeat(3, minmax(0, 1fr)); gap: 10px; padding-top: 4px; }
+.hand {
+  display: grid;
+  grid-template-columns: repeat(3, minmax(0, 1fr));
+  gap: 10px;
+  padding-top: 4px;
+}
 
 .hand button {
   display: grid;
@@ -33,7 +38,16 @@ h3 { margin: 0 0 8px; font-size: 0.95rem; font-style: italic; font-weight: 400; 
 .truth { font-size: 0.95rem; font-weight: 700; line-height: 1.15; text-wrap: balance; }
 
 .claims { display: flex; border: 1px solid var(--ink); border-bottom: 0; }
-.claims button { flex: auto; min-height: 38px; padding: 0 8px; border-radius: 0; font-size: 0.85rem; text-align: center; }
+
+.claims button {
+  flex: auto;
+  min-height: 38px;
+  padding: 0 8px;
+  border-radius: 0;
+  font-size: 0.85rem;
+  text-align: center;
+}
+
 .claims button + button { border-left: 1px solid var(--ink); }
 .claims button:hover { background: var(--newsprint); }
 .claims button[aria-pressed="true"] { background: var(--ink); color: white; --invented: white; }
@@ -51,9 +65,20 @@ h3 { margin: 0 0 8px; font-size: 0.95rem; font-style: italic; font-weight: 400; 
   text-align: center;
 }
 
-.nameplate { border-bottom: 3px double var(--bugle); color: var(--bugle); font-style: italic; font-weight: 700; }
+.nameplate {
+  border-bottom: 3px double var(--bugle);
+  color: var(--bugle);
+  font-style: italic;
+  font-weight: 700;
+}
 
-.front-page strong { font-weight: 700; line-height: 1.02; text-wrap: balance; transition: font-size 0.15s; }
+.front-page strong {
+  font-weight: 700;
+  line-height: 1.02;
+  text-wrap: balance;
+  transition: font-size 0.15s;
+}
+
 .front-page .loudness-1 { font-size: 1rem; font-style: italic; font-weight: 400; }
 .loudness-2 { font-size: 1.15rem; }
 .loudness-3 { font-size: 1.4rem; }
@@ -69,7 +94,14 @@ h3 { margin: 0 0 8px; font-size: 0.95rem; font-style: italic; font-weight: 400; 
 .doorstep h3 { margin: 0; }
 .doorstep select { width: 8.5rem; background-color: var(--newsprint); }
 
-.figures { display: flex; margin: 0; padding: 6px 0; border-block: 1px solid var(--hairline); text-align: center; }
+.figures {
+  display: flex;
+  margin: 0;
+  padding: 6px 0;
+  border-block: 1px solid var(--hairline);
+  text-align: center;
+}
+
 .figures div { flex: 1; }
 .figures dt { color: var(--faded-ink); font-size: 0.82rem; }
 .figures dd { margin: 0; font-size: 1.6rem; font-weight: 700; line-height: 1.1; }

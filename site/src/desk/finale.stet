@@ -2,7 +2,7 @@
 import ../parts { DeskHeading }
 import ../rules/headlines { headline }
 import ../rules/moves { player }
-import ../rules/paper { Paper, titles }
+import ../rules/paper { titles }
 import ../rules/rivals { temper }
 import ../rules/standing { Standing, burners, winners }
 import ../rules/town { house_count }

@@ -42,5 +42,13 @@
 }
 
 .words { display: grid; flex: 1; align-content: start; gap: 3px; min-width: 0; }
-.byline { display: flex; justify-content: space-between; color: var(--paper-text); font-size: 0.85rem; font-weight: 700; }
+
+.byline {
+  display: flex;
+  justify-content: space-between;
+  color: var(--paper-text);
+  font-size: 0.85rem;
+  font-weight: 700;
+}
+
 h3 { margin: 0; font-size: 1.1rem; font-weight: 700; line-height: 1.1; }

@@ -15,6 +15,11 @@
   animation: stamp 0.22s 0.45s backwards ease-in;
 }
 
-.earlier { padding-top: 6px; border-top: 1px solid var(--hairline); color: var(--faded-ink); font-size: 0.9rem; }
+.earlier {
+  padding-top: 6px;
+  border-top: 1px solid var(--hairline);
+  color: var(--faded-ink);
+  font-size: 0.9rem;
+}
 
 @keyframes stamp { from { opacity: 0; scale: 3; } }

@@ -1,5 +1,5 @@
 // The night's desk, where the cards that were checked are turned over.
-import ../parts { DeskHeading, MoveButton, Stars }
+import ../parts { DeskHeading, MoveButton }
 import ../rules/game { day_names, sunday }
 import ../rules/headlines { headline }
 import ../rules/moves { player }

@@ -3,15 +3,14 @@ import browser
 import ../draft
 import ../rules/point { Point }
 import ../rules/standing { Opinion }
-import ../rules/town { House, houses, map_height, map_width }
+import ../rules/town { House, map_height, map_width }
 import ../session
-import ../spotlight
 import ./caption { Caption }
 import ./ground { draw_ground }
 import ./labels { draw_name }
 import ./landscape { Landscape }
 import ./scene { draw_town }
-import ./strokes { Pen, draw_at }
+import ./strokes { Pen }
 
 live scenery = Landscape(session.town)
 

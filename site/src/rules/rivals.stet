@@ -1,11 +1,11 @@
 // What the computer's editors print and check. Each looks at its own hand, and at nobody else's.
 import random { Rng }
 import ./cards { Card, Level, levels }
-import ./game { Edition, Game, sunday }
+import ./game { Edition, Game }
 import ./paper { Paper }
-import ./standing { favorite, times_exposed, wary_of }
+import ./standing { favorite, wary_of }
 import ./story { Story }
-import ./suspicion { dossier, is_one_too_many }
+import ./suspicion { dossier }
 import ./town { House, houses }
 
 // Both numbers are readers that a check could be expected to turn. `nerve` is how many an editor
