@@ -34,19 +34,38 @@ test "a paper scores a coin for each reader, and three points for each loyal one
     == "Monday: “Every Left Sock in Town Gone”, 15 readers, not checked"
 }
 
+// Each paper's color, at 36% over the bare garden.
+table garden_color(owner: Paper) -> Str {
+  :bugle   => "#a5b8cd"
+  :comet   => "#e3a6aa"
+  :lantern => "#eacf8c"
+}
+
+// Browsers round a blend differently.
+fn is_close(a: Str, b: Str) -> Bool {
+  [1, 3, 5].all(at => (channel(a, at) - channel(b, at)).abs() <= 2)
+}
+
+fn channel(color: Str, at: Int) -> Int { color[at..at + 2].parse_digits(16) else panic("not hex") }
+
 test "roofs and gardens take the color of each household's favorite paper" {
+  set_time_limit(120s)
   tab = open_with_big_lie()
   firsts = first_to_arrive()
   roofs = colors_by_house(tab, 7, 0.0, -10.0)
-  gardens = colors_by_house(tab, 7, 0.0, -12.0, layer: "#ground")
 
   // Two of the four styles of house have the middle of their roofs at this height.
   for house in houses().filter(house => house % 4 < 2) {
     expect roofs[house] == (firsts.get(house)?.color else "#b5ab99")
-    if firsts.has(house) { expect gardens[house] != "#f0e9d2" }
   }
 
-  expect gardens.has("#f0e9d2")
+  // A lane may cover any one spot in a garden, so this looks at four.
+  spots = [(0.0, -18.0), (17.0, 6.0), (-10.0, 15.0), (-17.0, -6.0)]
+  gardens = spots.map(((right, down)) => colors_by_house(tab, 7, right, down, layer: "#ground"))
+  for house in houses() {
+    expected = if firsts.get(house) is some(first) { garden_color(first) } else { "#f0e9d2" }
+    expect gardens.any(colors => is_close(colors[house], expected))
+  }
 }
 
 test "pointing at a printed card rings the houses that it will reach" {

@@ -64,6 +64,9 @@ test "catching a rival's lie burns its readers, and the story can't be checked a
   tab = open_town(12)
   play_days(tab, [4])
   click_and_watch(tab, "Print it face down")
+
+  // Until it's checked, the lie shows only the four stars that were claimed.
+  expect tab.texts(css(".clipping.comet .byline"))[0] == "The Comet, Tuesday ★★★★"
   click_and_watch(tab, "Check The Comet’s Tuesday story")
   expect tab.has_text(css(".clipping.comet"), "Exposed You checked it.")
   fires = colors_by_house(tab, 12, 2.5, 10.5).count(color => color == Paper.comet.color)

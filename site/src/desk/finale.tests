@@ -1,5 +1,6 @@
 import test_tabs { css }
 import ../playing { click_and_watch, color_on_map, open_town, play_days, play_week }
+import ../rules/paper { Paper }
 import ../rules/point { Point }
 
 with test_tabs
@@ -16,8 +17,8 @@ test "the final edition and the map agree with the week's stories" {
     "The Bugle, 171 points You exaggerated 3 of 6 stories and got away with 1.",
   ]
   expect tab.texts(css(".clipping h3")) == ["Sheep Board the Morning Train"]
-  expect color_on_map(tab, Point { x: 82.0, y: 53.0 }) == paper.Paper.lantern.color
-  expect color_on_map(tab, Point { x: 878.0, y: 589.0 }) == paper.Paper.bugle.color
+  expect color_on_map(tab, Point { x: 82.0, y: 53.0 }) == Paper.lantern.color
+  expect color_on_map(tab, Point { x: 878.0, y: 589.0 }) == Paper.bugle.color
 
   tab.click("Turn over every card")
   expect tab.count(css("tbody tr")) == 18
