@@ -27,7 +27,7 @@ pub view Help(on.close) {
       <Rule title="Each night, the correction">
         "If the claim was too big, a correction walks after it at {correction_lanes_a_night} lanes "
         "a night. Every reader that it reaches by Sunday night is burned, and will never buy that "
-        "paper or pass it on again."
+        "paper again. Its stories then have to go round."
       </Rule>
       <Rule title="Winning households">
         "A household is loyal to the trusted paper that has brought it the most stories and "
