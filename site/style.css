@@ -40,6 +40,9 @@ dialog.wide { width: min(58rem, 100vw - 24px); max-width: none; }
 dialog > header { display: flex; align-items: center; justify-content: space-between; gap: 12px; }
 dialog > header h2 { margin: 0; font-size: 1.6rem; font-weight: 700; }
 
+/* In its usual corner, a toast would cover the desk's main button. */
+.toasts { --toasts-inset: 3.5rem 1rem auto auto; }
+
 .true { color: var(--green-ink); }
 .false { color: var(--red-ink); }
 

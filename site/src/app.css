@@ -54,3 +54,8 @@ main {
   .tools button { padding-inline: 7px; }
   li:not([aria-current="date"]) { display: none; }
 }
+
+@media (min-width: 901px) and (max-height: 780px) {
+  h1 { font-size: 1.7rem; }
+  header { margin-bottom: 10px; }
+}

@@ -8,10 +8,15 @@
   gap: 8px;
   margin-top: auto;
   background: var(--page);
+  box-shadow: 0 0 0 6px var(--page);
 }
 
 .desk :global(.pile) { display: grid; align-content: start; gap: 8px; }
 
 @media (min-width: 901px) {
   .desk :global(.pile) { flex: 1 1 0; min-height: 340px; overflow-y: auto; }
+}
+
+@media (max-height: 780px) {
+  .desk { gap: 7px; }
 }
