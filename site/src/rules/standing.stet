@@ -31,6 +31,13 @@ pub fn distrusts(stories: [Story], house: House, paper: Paper) -> Bool {
     }
   }
 
+  // Even then, a reader trusts it until the correction arrives.
+  claim if result {
+    any story in stories {
+      story.paper == paper and any sale in story.corrected() { sale.house == house }
+    }
+  }
+
   // It does lose everyone whom both a story and its correction have reached.
   claim every story in stories {
     every sale in story.corrected() {

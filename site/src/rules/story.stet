@@ -38,9 +38,28 @@ pub type Story {
   claim (@correction is not none) == (@checker is not none and @claimed > @card.truth)
   // The correction comes later. It can catch up with its story, but never gets ahead.
   claim if @correction is some(walked) { walked <= @lanes_run }
+  // Nothing changes what was printed, takes a check back, or turns a correction around.
+  claim every method {
+    @card == old @card
+      and @paper == old @paper
+      and @day == old @day
+      and @claimed == old @claimed
+      and @doorstep == old @doorstep
+  }
+  claim every method {
+    if old @checker is some(first) { @checker == first }
+  }
+  claim every method {
+    if old @correction is some(before) { @correction is some(now) and now >= before }
+  }
 
 // The household at the doorstep is the first to buy.
 pub fn Story.new(paper: Paper, day: Int, card: Card, claimed: Level, doorstep: House) -> Story {
+  claim result.paper == paper and result.day == day and result.claimed == claimed
+  claim result.subject() == card.subject and result.truth() == card.truth
+  claim result.sales == [Sale { house: doorstep, from: doorstep, lanes: 0 }]
+  claim result.lanes_run == 0 and result.checker is none
+
   first = Sale { house: doorstep, from: doorstep, lanes: 0 }
   Story { card, paper, day, claimed, doorstep, sales: [first], takings: 1 }
 }
@@ -63,16 +82,54 @@ pub fn Story.time_of_sale(self, house: House) -> Int? {
   @day * (story_lanes_a_day + 1) + sale.lanes + nights_on_the_way
 }
 
+// Whether the story has a lane left to run, and a neighbor of this house bought it on the last one.
+pub spec fn Story.comes_next_to(self, house: House, town: Town) -> Bool {
+  @lanes_run < @claimed and any teller in @sales {
+    teller.lanes == @lanes_run and are_neighbors(town, teller.house, house)
+  }
+}
+
+spec fn are_neighbors(town: Town, a: House, b: House) -> Bool {
+  a < town.households.size and town.households[a].neighbors.has(b)
+}
+
 // Carries the story one lane farther. The `wary` don't trust its paper, so they neither buy it nor
 // pass it on.
 pub fn Story.spread(edit self, town: Town, wary: Set<House>) {
   claim every i in old @sales.size..@sales.size { not wary.has(@sales[i].house) }
 
+  // Its new readers are just the trusting neighbors of its latest ones, whether it's checked or
+  // not.
+  claim every house: House {
+    @has_reader(house)
+      == (old @has_reader(house) or ((old self).comes_next_to(house, town) and not wary.has(house)))
+  }
+
+  claim every i in old @sales.size..@sales.size { @sales[i].lanes == @lanes_run }
+  claim @lanes_run == min(old @lanes_run + 1, @claimed)
+  claim @checker == old @checker and @correction == old @correction
+
   if not @is_spreading() { return }
   tellers = @sales.filter(sale => sale.lanes == @lanes_run)
   @lanes_run += 1
-  for teller in tellers {
-    for neighbor in town.households[teller.house].neighbors {
+  for done, teller in tellers {
+    invariant every i in old @sales.size..@sales.size { @sales[i].lanes == @lanes_run }
+    invariant every house: House {
+      @has_reader(house)
+        == (old @has_reader(house)
+          or (not wary.has(house)
+            and any k in 0..done { are_neighbors(town, tellers[k].house, house) }))
+    }
+
+    spec before = self
+    neighbors = town.households[teller.house].neighbors
+    for asked, neighbor in neighbors {
+      invariant every i in old @sales.size..@sales.size { @sales[i].lanes == @lanes_run }
+      invariant every house: House {
+        @has_reader(house)
+          == (before.has_reader(house) or (not wary.has(house) and neighbors[..asked].has(house)))
+      }
+
       if not wary.has(neighbor) { @offer(neighbor, teller.house) }
     }
   }
@@ -81,6 +138,10 @@ pub fn Story.spread(edit self, town: Town, wary: Set<House>) {
 fn Story.offer(edit self, house: House, from: House) {
   // A new reader pays one coin, and an old one pays nothing.
   claim @has_reader(house)
+  claim every other: House {
+    other == house or @has_reader(other) == old @has_reader(other)
+  }
+
   claim @takings == old @takings + if old @has_reader(house) { 0 } else { 1 }
 
   if @has_reader(house) { return }
@@ -92,6 +153,7 @@ fn Story.offer(edit self, house: House, from: House) {
 pub fn Story.check(edit self, checker: Paper) {
   require @checker is none
   claim @checker == checker and @is_exposed() == (@claimed > @card.truth)
+  claim if @correction is some(walked) { walked == 0 }
   claim identical(self, Story { ..old self, checker: @checker, correction: @correction })
 
   is_honest = @is_honest()
@@ -101,6 +163,7 @@ pub fn Story.check(edit self, checker: Paper) {
 
 // Walks the correction, if there is one, a lane farther along the story's own trail.
 pub fn Story.chase(edit self) {
+  claim if old @correction is some(walked) { @correction == min(walked + 1, @lanes_run) }
   claim identical(self, Story { ..old self, correction: @correction })
 
   if @correction is some(walked) and walked < @lanes_run { @correction = walked + 1 }
@@ -108,7 +171,8 @@ pub fn Story.chase(edit self) {
 
 // The sales that the correction has caught up with.
 pub fn Story.corrected(self) -> List<Sale> {
-  claim if @is_honest() { result.is_empty() }
+  claim if @is_honest() or @checker is none { result.is_empty() }
+  claim every sale in result { @sales.has(sale) }
   claim if @correction is some(walked) {
     every sale in @sales { result.has(sale) == (sale.lanes <= walked) }
   }
@@ -122,6 +186,8 @@ pub fn Story.has_burned(self, house: House) -> Bool {
   claim if result {
     @has_reader(house) and @checker is not none and not @is_honest()
   }
+
+  claim result == any sale in @corrected() { sale.house == house }
 
   walked = @correction else return false
   @sales.any(sale => sale.house == house and sale.lanes <= walked)
