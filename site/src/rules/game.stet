@@ -34,6 +34,32 @@ pub type Game {
   // The stories that have been checked today, by their positions in `stories`.
   pub readonly checked_today: List<Size> = [],
 }
+  claim every method { keeps_grudges(old @stories, @stories) }
+  claim every method { keeps_sales(old @stories, @stories) }
+
+// A household that a paper had burned is still burned, and has bought nothing from it since.
+pub spec fn keeps_grudges(before: [Story], after: [Story]) -> Bool {
+  every house: House {
+    every paper: Paper {
+      if distrusts(before, house, paper) {
+        distrusts(after, house, paper) and every i, story in after {
+          if story.paper == paper and story.has_reader(house) {
+            i < before.size and before[i].has_reader(house)
+          }
+        }
+      }
+    }
+  }
+}
+
+// No story has been withdrawn, or has lost a sale.
+pub spec fn keeps_sales(before: [Story], after: [Story]) -> Bool {
+  before.size <= after.size and every i, was in before {
+    after[i].paper == was.paper
+      and after[i].sales.size >= was.sales.size
+      and after[i].sales[..was.sales.size] == was.sales
+  }
+}
 
 pub fn Game.new(town: Town, seed: Int) -> Game {
   var rng = random.stream(seed, 1)
@@ -95,6 +121,15 @@ pub fn Game.is_under_way(self) -> Bool { @phase is :spreading(_) | :correcting(_
 
 // Moves the day on by a step.
 pub fn Game.advance(edit self) {
+  claim @stories.size == old @stories.size
+
+  // By day, each story is bought by just those next in its path who trust its own paper.
+  claim if old @phase is :spreading(_) { has_spread(old @stories, @stories, @town) }
+
+  // By night, each correction walks a lane, unless it has caught up.
+  claim if old @phase is :correcting(_) { has_chased(old @stories, @stories) }
+  claim if not old @is_under_way() { identical(@stories, old @stories) }
+
   match @phase {
     :printing => @phase = :spreading(0)
     :spreading(lanes) => {
@@ -111,7 +146,29 @@ pub fn Game.advance(edit self) {
   }
 }
 
+spec fn has_spread(before: [Story], after: [Story], town: Town) -> Bool {
+  before.size == after.size and every i, was in before {
+    after[i].checker == was.checker
+      and after[i].correction == was.correction
+      and every house: House {
+        after[i].has_reader(house)
+          == (was.has_reader(house)
+            or (was.comes_next_to(house, town) and not distrusts(before, house, was.paper)))
+      }
+  }
+}
+
+spec fn has_chased(before: [Story], after: [Story]) -> Bool {
+  before.size == after.size and every i, was in before {
+    after[i].sales == was.sales
+      and after[i].checker == was.checker
+      and after[i].correction == was.correction.map(walked => min(walked + 1, was.lanes_run))
+  }
+}
+
 fn Game.spread_stories(edit self) {
+  claim has_spread(old @stories, @stories, @town)
+
   wary = Paper.all.map(paper => wary_of(@stories, paper))
   for edit story in @stories { story.spread(@town, wary[Int(story.paper)]) }
 }

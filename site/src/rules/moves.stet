@@ -1,6 +1,6 @@
 // The player's moves, and the rivals' answers. A seed and a list of moves make a whole game.
 import json { Json }
-import ./game { Edition, Game }
+import ./game { Edition, Game, keeps_grudges, keeps_sales }
 import ./paper { Paper }
 import ./rivals { choose_check, choose_edition }
 import ./survey { invent_town }
@@ -26,6 +26,8 @@ pub fn History.replay(self) -> Game {
 // Returns false, and changes nothing, if the move isn't allowed now.
 pub fn play(edit game: Game, move: Move) -> Bool {
   claim if not result { identical(game, old game) }
+  claim keeps_grudges(old game.stories, game.stories)
+    and keeps_sales(old game.stories, game.stories)
 
   is_made = match move {
     :print(edition) => game.print(player, edition)
@@ -58,5 +60,8 @@ fn take_turn(edit game: Game, rival: Paper) {
 
 // Lets stories and corrections travel until there's something to decide.
 pub fn settle(edit game: Game) {
+  claim keeps_grudges(old game.stories, game.stories)
+    and keeps_sales(old game.stories, game.stories)
+
   while game.is_under_way() { game.advance() }
 }
