@@ -26,7 +26,7 @@ pub fn finished(
   claimed: Level,
   doorstep: House = 0,
   checker: Paper? = none,
-  day: Int = 0,
+  day: Day = 0,
 ) -> Story {
   grid = grid_town()
   var story = Story(paper, day, Card { subject: 0, truth }, claimed, doorstep)

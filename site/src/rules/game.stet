@@ -3,8 +3,10 @@ import json { Json }
 import random
 import ./cards { Card, Level, Subject }
 import ./paper { Paper }
-import ./standing { check_fee, distrusts, purse, wary_of }
-import ./story { Sale, Story, correction_lanes_a_night, story_lanes_a_day }
+import ./standing {
+  check_fee, distrusts, favorite, have_same_effect, purse, same_loyalty, same_trust, wary_of,
+}
+import ./story { Sale, Story, correction_lanes_a_night, same_forecast, story_lanes_a_day }
 import ./town { House, Town }
 
 pub const hand_size = 3
@@ -86,6 +88,14 @@ pub fn Game.print(edit self, paper: Paper, edition: Edition) -> Bool {
 
 // Each evening, a paper that has the fee may check one rival's story that nobody has checked yet.
 pub fn Game.can_check(self, checker: Paper, position: Size) -> Bool {
+  // Nobody checks their own story, checks one twice, or checks on credit.
+  claim if result {
+    position < @stories.size
+      and @stories[position].paper != checker
+      and @stories[position].checker is none
+      and purse(@stories, checker) >= check_fee
+  }
+
   story = @stories.get(position) else return false
   is_open = @phase == :checking and story.paper != checker and story.checker is none
   has_checked = @checked_today.any(other => @stories[other].checker == checker)
@@ -100,6 +110,21 @@ pub fn Game.checkable(self, checker: Paper) -> List<Size> {
 pub fn Game.check(edit self, checker: Paper, position: Size) -> Bool {
   claim if not result { identical(self, old self) }
 
+  claim result == old @can_check(checker, position)
+
+  // It marks that story as this paper's to have checked, and touches no other.
+  claim if result {
+    @stories[position].checker == checker and @stories.size == old @stories.size
+  }
+
+  claim every i, was in old @stories { i == position or identical(@stories[i], was) }
+
+  // An exaggeration always gets a correction, which starts at the doorstep.
+  claim if result and @stories[position].claimed > @stories[position].truth() {
+    @stories[position].correction == 0
+      and distrusts(@stories, @stories[position].doorstep, @stories[position].paper)
+  }
+
   // An honest story never loses readers to a check: it keeps its sales, and nobody's trust changes.
   claim if result { @stories[position].sales == old @stories[position].sales }
   claim if result and @stories[position].claimed <= @stories[position].truth() {
@@ -110,9 +135,31 @@ pub fn Game.check(edit self, checker: Paper, position: Size) -> Bool {
     }
   }
 
+  // Nor does anybody's loyalty, or whom any story has yet to reach.
+  claim if result and @stories[position].claimed <= @stories[position].truth() {
+    every house: House { favorite(@stories, house) == favorite(old @stories, house) }
+  }
+
+  claim if result and @stories[position].claimed <= @stories[position].truth() {
+    every i, was in old @stories { @forecast(@stories[i]) == (old self).forecast(was) }
+  }
+
   if not @can_check(checker, position) { return false }
   @stories[position].check(checker)
   @checked_today.push(position)
+  prove every house: House {
+    if @stories[position].is_honest() { favorite(@stories, house) == favorite(old @stories, house) }
+  } by {
+    same_loyalty(@stories, old @stories, house)
+  }
+
+  prove every i, was in old @stories {
+    if @stories[position].is_honest() { @forecast(@stories[i]) == (old self).forecast(was) }
+  } by {
+    same_trust(@stories, old @stories, was.paper)
+    same_forecast(@stories[i], was, @town, wary_of(@stories, was.paper))
+  }
+
   true
 }
 

@@ -2,7 +2,7 @@
 // that have been printed, so nothing else can change them.
 import ./paper { Paper }
 import ./story { Story }
-import ./town { House, house_count, houses }
+import ./town { House, houses }
 
 pub const starting_purse = 10
 pub const check_fee = 10
@@ -51,12 +51,7 @@ pub fn distrusts(stories: [Story], house: House, paper: Paper) -> Bool {
 pub fn wary_of(stories: [Story], paper: Paper) -> Set<House> {
   claim every house: House { result.has(house) == distrusts(stories, house, paper) }
 
-  var wary = Set<House>()
-  for house in 0..house_count {
-    if distrusts(stories, house, paper) { wary.add(house) }
-  }
-
-  wary
+  Set.of(houses().filter(house => distrusts(stories, house, paper)))
 }
 
 // How many stories and corrections a household has had from a paper.
@@ -78,10 +73,29 @@ fn goodwill(stories: [Story], house: House, paper: Paper) -> (Int, Int) {
   (deliveries(stories, house, paper), -(first_bought(stories, house, paper) else Int.max_value()))
 }
 
+spec fn is_suitor(stories: [Story], house: House, paper: Paper) -> Bool {
+  not distrusts(stories, house, paper) and deliveries(stories, house, paper) > 0
+}
+
+spec fn is_ahead(stories: [Story], house: House, paper: Paper, other: Paper) -> Bool {
+  lead = deliveries(stories, house, paper) - deliveries(stories, house, other)
+  was_first = first_bought(stories, house, paper) is some(time)
+    and time < (first_bought(stories, house, other) else Int.max_value())
+  lead > 0 or (lead == 0 and was_first)
+}
+
 // A household is loyal to the trusted paper that it has had most from. A tie goes to the one that
 // it bought first, and a dead heat leaves it undecided.
 pub fn favorite(stories: [Story], house: House) -> Paper? {
   claim if result is some(paper) { not distrusts(stories, house, paper) }
+  claim every paper: Paper {
+    (result == paper)
+      == (is_suitor(stories, house, paper) and every other: Paper {
+        other == paper
+          or not is_suitor(stories, house, other)
+          or is_ahead(stories, house, paper, other)
+      })
+  }
 
   suitors = Paper.all.filter(
     paper => not distrusts(stories, house, paper) and deliveries(stories, house, paper) > 0
@@ -137,4 +151,47 @@ pub fn winners(all: [Standing]) -> List<Paper> {
 pub fn burners(all: [Standing]) -> List<Paper> {
   worst = all.filter(one => one.burned > 0 and all.all(other => other.burned <= one.burned))
   worst.map(one => one.paper)
+}
+
+// The same stories have been sold and corrected in both lists. Their cards may differ, and so may
+// the checks that found nothing.
+pub spec fn have_same_effect(a: [Story], b: [Story]) -> Bool {
+  a.size == b.size and every i in 0..a.size {
+    a[i].paper == b[i].paper
+      and a[i].day == b[i].day
+      and identical(a[i].sales, b[i].sales)
+      and a[i].correction == b[i].correction
+      and (a[i].correction is none or a[i].checker == b[i].checker)
+  }
+}
+
+pub proof fn same_trust(a: [Story], b: [Story], paper: Paper) {
+  require have_same_effect(a, b)
+  claim every house: House { distrusts(a, house, paper) == distrusts(b, house, paper) }
+  claim identical(wary_of(a, paper), wary_of(b, paper))
+
+  filter_same(houses(), house => distrusts(a, house, paper), house => distrusts(b, house, paper))
+}
+
+proof fn same_goodwill(a: [Story], b: [Story], house: House, paper: Paper) {
+  require have_same_effect(a, b)
+  claim deliveries(a, house, paper) == deliveries(b, house, paper)
+  claim first_bought(a, house, paper) == first_bought(b, house, paper)
+}
+
+pub proof fn same_loyalty(a: [Story], b: [Story], house: House) {
+  require have_same_effect(a, b)
+  claim favorite(a, house) == favorite(b, house)
+
+  prove every paper: Paper {
+    distrusts(a, house, paper) == distrusts(b, house, paper)
+      and deliveries(a, house, paper) == deliveries(b, house, paper)
+      and first_bought(a, house, paper) == first_bought(b, house, paper)
+  } by {
+    same_trust(a, b, paper)
+    same_goodwill(a, b, house, paper)
+  }
+
+  prove if favorite(a, house) is some(paper) { favorite(b, house) == paper }
+  prove if favorite(b, house) is some(paper) { favorite(a, house) == paper }
 }

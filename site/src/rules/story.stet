@@ -1,5 +1,6 @@
 // One printed story: how it spreads, who pays for it, and what a check does to it.
 import ./cards { Card, Level, Subject }
+import ./game { Day }
 import ./paper { Paper }
 import ./town { House, Town }
 
@@ -13,7 +14,7 @@ pub data Sale { house: House, from: House, lanes: Size }
 pub type Story {
   card: Card,
   pub readonly paper: Paper,
-  pub readonly day: Int,
+  pub readonly day: Day,
   pub readonly claimed: Level,
   pub readonly doorstep: House,
   pub readonly sales: List<Sale> = [],
@@ -28,6 +29,7 @@ pub type Story {
     every earlier in 0..later { @sales[earlier].house != @sales[later].house }
   }
   claim @takings == @sales.size
+  claim @sales.first() == Sale { house: @doorstep, from: @doorstep, lanes: 0 }
   // Nothing ever takes a sale back.
   claim every method {
     @sales.size >= old @sales.size and @sales[..old @sales.size] == old @sales
@@ -54,7 +56,7 @@ pub type Story {
   }
 
 // The household at the doorstep is the first to buy.
-pub fn Story.new(paper: Paper, day: Int, card: Card, claimed: Level, doorstep: House) -> Story {
+pub fn Story.new(paper: Paper, day: Day, card: Card, claimed: Level, doorstep: House) -> Story {
   claim result.paper == paper and result.day == day and result.claimed == claimed
   claim result.subject() == card.subject and result.truth() == card.truth
   claim result.sales == [Sale { house: doorstep, from: doorstep, lanes: 0 }]
@@ -195,7 +197,15 @@ pub fn Story.has_burned(self, house: House) -> Bool {
 
 // The sales that the story will have made in the end, if nobody else turns wary.
 pub fn Story.forecast(self, town: Town, wary: Set<House>) -> List<Sale> {
-  var future = copy self
+  // Only what's been sold and claimed goes into it, so it can't give away the card or heed a check.
+  blank = Card { subject: 0, truth: 1 }
+  var future = Story { ..self, card: blank, checker: none, correction: none }
   while future.is_spreading() { future.spread(town, wary) }
   future.sales
+}
+
+pub proof fn same_forecast(a: Story, b: Story, town: Town, wary: Set<House>) {
+  require a.paper == b.paper and a.day == b.day and a.claimed == b.claimed
+  require identical(a.sales, b.sales) and a.lanes_run == b.lanes_run
+  claim identical(a.forecast(town, wary), b.forecast(town, wary))
 }

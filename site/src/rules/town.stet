@@ -15,6 +15,8 @@ pub data River { middle: F64, slant: F64, phase: F64 }
 pub data Town { name: Text, river: River, households: List<Household> }
 
 pub fn houses() -> List<House> {
+  claim result.size == house_count and every i, house in result { house == i }
+
   var all = List<House>()
   for house in 0..house_count { all.push(house) }
   all
