@@ -4,7 +4,8 @@ import random
 import ./cards { Card, Level, Subject }
 import ./paper { Paper }
 import ./standing {
-  check_fee, distrusts, favorite, have_same_effect, purse, same_loyalty, same_trust, wary_of,
+  check_fee, coins_due, no_poorer, distrusts, favorite, have_same_effect, purse, same_loyalty,
+  same_trust, wary_of,
 }
 import ./story { Sale, Story, correction_lanes_a_night, same_forecast, story_lanes_a_day }
 import ./town { House, Town }
@@ -36,6 +37,8 @@ pub type Game {
   // The stories that have been checked today, by their positions in `stories`.
   pub readonly checked_today: List<Size> = [],
 }
+  // No paper is ever in debt.
+  claim every paper: Paper { coins_due(@stories, paper) >= 0 }
   claim every method { keeps_grudges(old @stories, @stories) }
   claim every method { keeps_sales(old @stories, @stories) }
 
@@ -186,6 +189,7 @@ pub fn Game.advance(edit self) {
     :checking => @phase = :correcting(0)
     :correcting(lanes) => {
       for edit story in @stories { story.chase() }
+      proof no_poorer(old @stories, @stories)
       @phase = if lanes + 1 < correction_lanes_a_night { :correcting(lanes + 1) } else { :resting }
     }
     :resting => @start_next_day()
@@ -218,6 +222,7 @@ fn Game.spread_stories(edit self) {
 
   wary = Paper.all.map(paper => wary_of(@stories, paper))
   for edit story in @stories { story.spread(@town, wary[Int(story.paper)]) }
+  proof no_poorer(old @stories, @stories)
 }
 
 fn Game.start_next_day(edit self) {

@@ -50,6 +50,7 @@ pub fn distrusts(stories: [Story], house: House, paper: Paper) -> Bool {
 
 pub fn wary_of(stories: [Story], paper: Paper) -> Set<House> {
   claim every house: House { result.has(house) == distrusts(stories, house, paper) }
+  claim result.size == houses().count(house => distrusts(stories, house, paper))
 
   Set.of(houses().filter(house => distrusts(stories, house, paper)))
 }
@@ -112,9 +113,22 @@ pub fn opinions(stories: [Story]) -> List<Opinion> {
   })
 }
 
+// A paper is due one coin from each household for each story bought, and the rest is fees.
+pub spec fn coins_due(stories: [Story], paper: Paper) -> Int {
+  starting_purse + stories.sum(story => coins_from(story, paper))
+}
+
+pub spec fn coins_from(story: Story, paper: Paper) -> Int {
+  paid = if story.checker == paper { check_fee } else { 0 }
+  damages = if story.checker is not none and story.claimed <= story.truth() { check_fee } else { 0 }
+  (if story.paper == paper { story.households_reached() + damages } else { 0 }) - paid
+}
+
 // A paper earns a coin from each reader and pays for each check. If it's checked and found honest,
 // it's given the checker's fee as damages.
 pub fn purse(stories: [Story], paper: Paper) -> Int {
+  claim result == coins_due(stories, paper)
+
   takings = stories.sum(story => if story.paper == paper { story.takings } else { 0 })
   checks = stories.count(story => story.checker == paper)
   starting_purse + takings + check_fee * (times_cleared(stories, paper) - checks)
@@ -129,6 +143,13 @@ pub fn times_exposed(stories: [Story], paper: Paper) -> Size {
 }
 
 pub fn standings(stories: [Story]) -> List<Standing> {
+  claim result.size == Paper.all.size and every i, one in result {
+    one.paper == Paper.all[i]
+      and one.purse == purse(stories, one.paper)
+      and one.loyal == houses().count(house => favorite(stories, house) == one.paper)
+      and one.burned == houses().count(house => distrusts(stories, house, one.paper))
+  }
+
   favorites = houses().map(house => favorite(stories, house))
   Paper.all.map(paper => Standing {
     paper,
@@ -144,11 +165,23 @@ pub fn Standing.score(self) -> Int { @purse + points_per_household * @loyal }
 
 // Who won the town. Papers with the same score share it.
 pub fn winners(all: [Standing]) -> List<Paper> {
+  claim every paper: Paper {
+    result.has(paper) == any one in all {
+      one.paper == paper and every other in all { other.score() <= one.score() }
+    }
+  }
+
   all.filter(one => all.all(other => other.score() <= one.score())).map(one => one.paper)
 }
 
 // Who burned the town, which is nobody if no reader was lost.
 pub fn burners(all: [Standing]) -> List<Paper> {
+  claim every paper: Paper {
+    result.has(paper) == any one in all {
+      one.paper == paper and one.burned > 0 and every other in all { other.burned <= one.burned }
+    }
+  }
+
   worst = all.filter(one => one.burned > 0 and all.all(other => other.burned <= one.burned))
   worst.map(one => one.paper)
 }
@@ -194,4 +227,19 @@ pub proof fn same_loyalty(a: [Story], b: [Story], house: House) {
 
   prove if favorite(a, house) is some(paper) { favorite(b, house) == paper }
   prove if favorite(b, house) is some(paper) { favorite(a, house) == paper }
+}
+
+pub proof fn no_poorer(before: [Story], after: [Story]) {
+  require before.size == after.size and every i, was in before {
+    after[i].paper == was.paper
+      and after[i].checker == was.checker
+      and after[i].is_honest() == was.is_honest()
+      and after[i].takings >= was.takings
+  }
+
+  claim every paper: Paper { coins_due(after, paper) >= coins_due(before, paper) }
+
+  if before.size > 0 {
+    no_poorer(before[..before.size - 1], after[..after.size - 1])
+  }
 }

@@ -2,7 +2,7 @@
 import ./cards { Card, Level, Subject }
 import ./game { Day }
 import ./paper { Paper }
-import ./town { House, Town }
+import ./town { House, Town, houses }
 
 pub const story_lanes_a_day = 3
 pub const correction_lanes_a_night = 2
@@ -76,6 +76,34 @@ pub fn Story.is_exposed(self) -> Bool { @correction is not none }
 pub fn Story.is_cleared(self) -> Bool { @checker is not none and @correction is none }
 pub fn Story.is_spreading(self) -> Bool { @lanes_run < @claimed }
 pub fn Story.has_reader(self, house: House) -> Bool { @sales.any(sale => sale.house == house) }
+
+// Counted house by house, so that none can count twice.
+pub spec fn Story.households_reached(self) -> Int {
+  claim result == @takings
+
+  proof one_sale_each(@sales)
+
+  houses().count(house => @has_reader(house))
+}
+
+proof fn one_sale_each(sales: [Sale]) {
+  require every later in 0..sales.size {
+    every earlier in 0..later { sales[earlier].house != sales[later].house }
+  }
+
+  claim houses().count(house => sales.any(sale => sale.house == house)) == sales.size
+
+  if sales.last() is some(last) {
+    rest = sales[..sales.size - 1]
+    one_sale_each(rest)
+    count_differs_at(
+      houses(),
+      last.house,
+      house => sales.any(sale => sale.house == house),
+      house => rest.any(sale => sale.house == house),
+    )
+  }
+}
 
 // When a household bought the story, on a clock that ticks for each printing and for each lane.
 pub fn Story.time_of_sale(self, house: House) -> Int? {
