@@ -106,6 +106,8 @@ pub fn Game.can_check(self, checker: Paper, position: Size) -> Bool {
 }
 
 pub fn Game.checkable(self, checker: Paper) -> List<Size> {
+  claim every at: Size { result.has(at) == @can_check(checker, at) }
+
   List.filled_by(@stories.size, at => Size(at)).filter(at => @can_check(checker, at))
 }
 

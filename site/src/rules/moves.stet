@@ -29,6 +29,15 @@ pub fn play(edit game: Game, move: Move) -> Bool {
   claim keeps_grudges(old game.stories, game.stories)
     and keeps_sales(old game.stories, game.stories)
 
+  // Both rivals answer each move, and nothing else is checked in their names.
+  claim if result {
+    take_turn(rival: :comet) called and take_turn(rival: :lantern) called
+  }
+
+  claim before Game.check(_, checker, position) {
+    checker == player or last choose_check(paper: checker) returned some(position)
+  }
+
   is_made = match move {
     :print(edition) => game.print(player, edition)
     :print_nothing => game.phase == :printing
@@ -38,7 +47,13 @@ pub fn play(edit game: Game, move: Move) -> Bool {
   }
 
   if not is_made { return false }
-  for rival in rivals_in_turn(game) { take_turn(edit game, rival) }
+  for rival in rivals_in_turn(game) {
+    invariant keeps_grudges(old game.stories, game.stories)
+      and keeps_sales(old game.stories, game.stories)
+
+    take_turn(edit game, rival)
+  }
+
   game.advance()
   true
 }
@@ -49,6 +64,17 @@ fn rivals_in_turn(game: Game) -> List<Paper> {
 }
 
 fn take_turn(edit game: Game, rival: Paper) {
+  claim keeps_grudges(old game.stories, game.stories)
+    and keeps_sales(old game.stories, game.stories)
+
+  // In the evening, the rival makes the check that it chose, and no other.
+  claim if old game.phase == :checking {
+    game.stories.size == old game.stories.size and every at, was in old game.stories {
+      game.stories[at].checker
+        == if choose_check(old game, rival) == at { some(rival) } else { was.checker }
+    }
+  }
+
   if game.phase == :printing and choose_edition(game, rival) is some(edition) {
     if not game.print(rival, edition) { panic("a rival broke the rules of printing") }
   }

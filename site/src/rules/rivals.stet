@@ -5,7 +5,7 @@ import ./game { Edition, Game }
 import ./paper { Paper }
 import ./standing { favorite, wary_of }
 import ./story { Story }
-import ./suspicion { dossier }
+import ./suspicion { dossier, honesty_never_hurts }
 import ./town { House, houses }
 
 // Both numbers are readers that a check could be expected to turn. `nerve` is how many an editor
@@ -65,10 +65,66 @@ fn choose_doorstep(game: Game, paper: Paper, card: Card, claimed: Level, edit rn
   })
 }
 
+// How many readers this editor has to expect to turn tonight, to pay for a check.
+fn bar_tonight(game: Game, paper: Paper) -> Size {
+  claim 4 <= result <= 30
+
+  var rng = dice(game, paper)
+  temper(game.seed, paper).bar + rng.between(0, most_extra_bar)
+}
+
 // The position of the most promising story, if it's worth the fee.
 pub fn choose_check(game: Game, paper: Paper) -> Size? {
-  var rng = dice(game, paper)
-  bar = temper(game.seed, paper).bar + rng.between(0, most_extra_bar)
+  // It checks exactly when a story that it may check is worth it, and then takes the best.
+  claim if result is some(best) {
+    game.can_check(paper, best)
+      and is_tempting(game, paper, best)
+      and every at in 0..game.stories.size {
+        if game.can_check(paper, at) {
+          dossier(game, game.stories[at]).promise() <= dossier(game, game.stories[best]).promise()
+        }
+      }
+  }
+
+  claim if result is none {
+    every at in 0..game.stories.size {
+      not (game.can_check(paper, at) and is_tempting(game, paper, at))
+    }
+  }
+
+  // In no mood does it pay to check what can't be a lie, or to turn a mere handful of readers.
+  claim if result is some(best) {
+    game.stories[best].claimed > 1 and dossier(game, game.stories[best]).reach >= 5
+  }
+
+  bar = bar_tonight(game, paper)
   best = try game.checkable(paper).max_by(at => dossier(game, game.stories[at]).promise())
   if dossier(game, game.stories[best]).is_worth_checking(bar) { best } else { none }
+}
+
+spec fn is_tempting(game: Game, paper: Paper, position: Size) -> Bool {
+  position < game.stories.size
+    and dossier(game, game.stories[position]).is_worth_checking(bar_tonight(game, paper))
+}
+
+// Take two ways that an evening in a town might have come about. If a rival checks nothing in one,
+// then in the other it doesn't check a story that's as safe as one that it passed over.
+pub proof fn honesty_never_brings_a_check(
+  spared: Game,
+  passed_over: Size,
+  safer: Game,
+  position: Size,
+  rival: Paper,
+) {
+  require spared.seed == safer.seed and spared.day == safer.day and position < safer.stories.size
+  require spared.can_check(rival, passed_over) and choose_check(spared, rival) is none
+  require dossier(safer, safer.stories[position])
+    .is_as_safe_as(dossier(spared, spared.stories[passed_over]))
+  claim choose_check(safer, rival) != position
+
+  honesty_never_hurts(
+    dossier(safer, safer.stories[position]),
+    dossier(spared, spared.stories[passed_over]),
+    bar_tonight(spared, rival),
+  )
 }

@@ -1,10 +1,10 @@
 // How an editor weighs up someone else's story: the paper's past honesty, against the readers that
 // a correction could still reach.
 import ./cards { Level, cards_worth }
-import ./game { Game }
+import ./game { Game, sunday }
 import ./paper { Paper }
-import ./standing { times_cleared, times_exposed, wary_of }
-import ./story { Story }
+import ./standing { distrusts, times_cleared, times_exposed, wary_of }
+import ./story { Story, correction_lanes_a_night }
 
 // What everyone can see about a face-down story.
 pub data Dossier {
@@ -19,6 +19,21 @@ pub data Dossier {
 
 // The story may be one that hasn't been printed yet.
 pub fn dossier(game: Game, story: Story) -> Dossier {
+  claim result.claimed == story.claimed
+
+  // The record is this paper's own, and has just the stories that somebody checked.
+  claim result.exposed
+    == game.stories.count(past => was_checked(past, story.paper) and past.claimed > past.truth())
+  claim result.cleared
+    == game.stories.count(past => was_checked(past, story.paper) and past.claimed <= past.truth())
+
+  // The reach is its readers, now and to come, who still trust it and aren't too far to get to.
+  spec nights_left = sunday - game.day + 1
+  claim result.reach == game.forecast(story).count(sale => {
+    sale.lanes <= nights_left * correction_lanes_a_night
+      and not distrusts(game.stories, sale.house, story.paper)
+  })
+
   wary = wary_of(game.stories, story.paper)
   sales = story.forecast(game.town, wary)
   Dossier {
@@ -28,6 +43,10 @@ pub fn dossier(game: Game, story: Story) -> Dossier {
     is_one_too_many: is_one_too_many(game.stories, story.paper, story.day, story.claimed),
     reach: sales.count(sale => sale.lanes <= game.correction_range() and not wary.has(sale.house)),
   }
+}
+
+spec fn was_checked(story: Story, paper: Paper) -> Bool {
+  story.paper == paper and story.checker is not none
 }
 
 // Whether this day's claim leaves the paper with more of that size than a deck has cards to back.
@@ -63,10 +82,23 @@ pub fn Dossier.is_worth_checking(self, bar: Size) -> Bool {
   @promise() > 100 * bar
 }
 
+// The same claim, with a record that's as good or better, and a reach that's no longer.
+pub spec fn Dossier.is_as_safe_as(self, other: Dossier) -> Bool {
+  @claimed == other.claimed
+    and @is_one_too_many == other.is_one_too_many
+    and @exposed <= other.exposed
+    and @cleared >= other.cleared
+    and @reach <= other.reach
+}
+
 // A better record never brings on a check, and nor does a shorter reach.
 pub proof fn honesty_never_hurts(safer: Dossier, riskier: Dossier, bar: Size) {
-  require safer.claimed == riskier.claimed and safer.is_one_too_many == riskier.is_one_too_many
-  require safer.exposed <= riskier.exposed and safer.cleared >= riskier.cleared
-  require safer.reach <= riskier.reach
+  require safer.is_as_safe_as(riskier)
   claim if safer.is_worth_checking(bar) { riskier.is_worth_checking(bar) }
+
+  // And the record does count, until doubt is as low or as high as it goes.
+  claim if safer.claimed > 1
+      and (safer.exposed < riskier.exposed or safer.cleared > riskier.cleared) {
+    safer.doubt() < riskier.doubt() or riskier.doubt() == 5 or safer.doubt() == 95
+  }
 }
