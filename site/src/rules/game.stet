@@ -37,6 +37,7 @@ pub type Game {
   // The stories that have been checked today, by their positions in `stories`.
   pub readonly checked_today: List<Size> = [],
 }
+  claim every position in @checked_today { position < @stories.size }
   // No paper is ever in debt.
   claim every paper: Paper { coins_due(@stories, paper) >= 0 }
   claim every method { keeps_grudges(old @stories, @stories) }
@@ -107,6 +108,9 @@ pub fn Game.can_check(self, checker: Paper, position: Size) -> Bool {
 
 pub fn Game.checkable(self, checker: Paper) -> List<Size> {
   claim every at: Size { result.has(at) == @can_check(checker, at) }
+  claim every later in 0..result.size {
+    every earlier in 0..later { result[earlier] < result[later] }
+  }
 
   List.filled_by(@stories.size, at => Size(at)).filter(at => @can_check(checker, at))
 }

@@ -66,7 +66,7 @@ fn choose_doorstep(game: Game, paper: Paper, card: Card, claimed: Level, edit rn
 }
 
 // How many readers this editor has to expect to turn tonight, to pay for a check.
-fn bar_tonight(game: Game, paper: Paper) -> Size {
+pub fn bar_tonight(game: Game, paper: Paper) -> Size {
   claim 4 <= result <= 30
 
   var rng = dice(game, paper)
@@ -77,13 +77,13 @@ fn bar_tonight(game: Game, paper: Paper) -> Size {
 pub fn choose_check(game: Game, paper: Paper) -> Size? {
   // It checks exactly when a story that it may check is worth it, and then takes the best.
   claim if result is some(best) {
-    game.can_check(paper, best)
-      and is_tempting(game, paper, best)
-      and every at in 0..game.stories.size {
-        if game.can_check(paper, at) {
-          dossier(game, game.stories[at]).promise() <= dossier(game, game.stories[best]).promise()
-        }
-      }
+    game.can_check(paper, best) and is_tempting(game, paper, best)
+  }
+
+  claim if result is some(best) {
+    every at in 0..game.stories.size {
+      if game.can_check(paper, at) { ranks_with_or_above(game, best, at) }
+    }
   }
 
   claim if result is none {
@@ -102,7 +102,15 @@ pub fn choose_check(game: Game, paper: Paper) -> Size? {
   if dossier(game, game.stories[best]).is_worth_checking(bar) { best } else { none }
 }
 
-spec fn is_tempting(game: Game, paper: Paper, position: Size) -> Bool {
+// The older story wins a tie.
+pub spec fn ranks_with_or_above(game: Game, best: Size, other: Size) -> Bool {
+  require best < game.stories.size and other < game.stories.size
+
+  lead = dossier(game, game.stories[best]).promise() - dossier(game, game.stories[other]).promise()
+  lead > 0 or (lead == 0 and best <= other)
+}
+
+pub spec fn is_tempting(game: Game, paper: Paper, position: Size) -> Bool {
   position < game.stories.size
     and dossier(game, game.stories[position]).is_worth_checking(bar_tonight(game, paper))
 }

@@ -2,7 +2,7 @@
 import ./cards { Card, Level, Subject }
 import ./game { Day }
 import ./paper { Paper }
-import ./town { House, Town, houses }
+import ./town { House, Town, house_count, houses }
 
 pub const story_lanes_a_day = 3
 pub const correction_lanes_a_night = 2
@@ -10,7 +10,8 @@ pub const correction_lanes_a_night = 2
 // A household bought the story from its neighbor `from`, this many `lanes` from the first doorstep.
 pub data Sale { house: House, from: House, lanes: Size }
 
-// The card is private, so it stays face down to the code that decides on checks.
+// Only the modules that package.stet lists may turn the card over. That it makes no difference to
+// the rivals is proved in secrecy.stet.
 pub type Story {
   card: Card,
   pub readonly paper: Paper,
@@ -28,7 +29,7 @@ pub type Story {
   claim every later in 0..@sales.size {
     every earlier in 0..later { @sales[earlier].house != @sales[later].house }
   }
-  claim @takings == @sales.size
+  claim @takings == @sales.size and @takings <= house_count
   claim @sales.first() == Sale { house: @doorstep, from: @doorstep, lanes: 0 }
   // Nothing ever takes a sale back.
   claim every method {
@@ -120,7 +121,7 @@ pub spec fn Story.comes_next_to(self, house: House, town: Town) -> Bool {
 }
 
 spec fn are_neighbors(town: Town, a: House, b: House) -> Bool {
-  a < town.households.size and town.households[a].neighbors.has(b)
+  town.households[a].neighbors.has(b)
 }
 
 // Carries the story one lane farther. The `wary` don't trust its paper, so they neither buy it nor
@@ -177,6 +178,7 @@ fn Story.offer(edit self, house: House, from: House) {
   if @has_reader(house) { return }
   @sales.push(Sale { house, from, lanes: @lanes_run })
   @takings += 1
+  proof one_sale_each(@sales)
 }
 
 // Turns the card over, and sends a correction to the first doorstep if the claim was too big.

@@ -35,25 +35,26 @@ pub fn invent_town(seed: Int) -> Town {
     phase: tau * rng.float(),
   }
 
-  var town = Town { name, river, households: [] }
+  var households = List<Household>()
   for house in 0..house_count {
-    place = roomy_plot(town, edit rng)
-    town.households.push(Household { name: surnames[house], place })
+    place = roomy_plot(river, households, edit rng)
+    households.push(Household { name: surnames[house], place })
   }
 
+  var town = Town { name, river, households }
   lay_lanes(edit town, edit rng)
   town
 }
 
 // Taking the roomiest of many plots spaces the houses evenly, without putting them in rows.
-fn roomy_plot(town: Town, edit rng: Rng) -> Point {
-  plots = List.filled_by(80, _ => dry_plot(town.river, edit rng))
-  plots.max_by(plot => room_at(town, plot)) else panic("there are always plots")
+fn roomy_plot(river: River, households: [Household], edit rng: Rng) -> Point {
+  plots = List.filled_by(80, _ => dry_plot(river, edit rng))
+  plots.max_by(plot => room_at(households, plot)) else panic("there are always plots")
 }
 
-fn room_at(town: Town, plot: Point) -> F64 {
+fn room_at(households: [Household], plot: Point) -> F64 {
   var room = map_width
-  for household in town.households { room = min(room, household.place.distance_to(plot)) }
+  for household in households { room = min(room, household.place.distance_to(plot)) }
   room
 }
 

@@ -19,6 +19,8 @@ pub data Dossier {
 
 // The story may be one that hasn't been printed yet.
 pub fn dossier(game: Game, story: Story) -> Dossier {
+  claim never panics
+  claim terminates
   claim result.claimed == story.claimed
 
   // The record is this paper's own, and has just the stories that somebody checked.

@@ -13,6 +13,7 @@ pub data Household { name: Text, place: Point, neighbors: List<House> = [] }
 pub data River { middle: F64, slant: F64, phase: F64 }
 
 pub data Town { name: Text, river: River, households: List<Household> }
+  where households.size == house_count
 
 pub fn houses() -> List<House> {
   claim result.size == house_count and every i, house in result { house == i }
