@@ -1,7 +1,10 @@
+import random { Rng }
 import ./cards { Card, Level }
 import ./game { Day, Edition, Game, Phase }
+import ./moves { Move, player }
 import ./paper { Paper }
 import ./point { Point }
+import ./standing { wary_of }
 import ./story { Story }
 import ./town { House, Household, River, Town, houses }
 
@@ -47,4 +50,22 @@ pub fn print_dullest(edit game: Game, paper: Paper, claimed: Level, doorstep: Ho
 
 pub fn advance_to(edit game: Game, phase: Phase, day: Day) {
   while game.phase != phase or game.day != day { game.advance() }
+}
+
+// A move that the player may make now. Of the evenings when a check is allowed, half have one.
+pub fn random_move(game: Game, edit rng: Rng) -> Move {
+  match game.phase {
+    :printing => {
+      wary = wary_of(game.stories, player)
+      doorstep =
+        rng.choice(houses().filter(house => not wary.has(house))) else return :print_nothing
+      subject = game.hand(player)[rng.below(3)].subject
+      :print(Edition { subject, claimed: rng.between(1, 5), doorstep })
+    }
+    :checking => {
+      position = rng.choice(game.checkable(player)) else return :check_nothing
+      if rng.chance(0.5) { :check(position) } else { :check_nothing }
+    }
+    else => :sleep
+  }
 }

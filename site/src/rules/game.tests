@@ -1,4 +1,23 @@
 import ./fixtures { advance_to, grid_town, print_dullest }
+import ./story { with_hidden_truth }
+
+// The same game, except that every card which `viewer` can't see has this truth.
+pub fn with_unseen_cards(game: Game, viewer: Paper, truth: Level) -> Game {
+  var other = copy game
+  for edit printed in other.stories {
+    if printed.paper != viewer { printed = with_hidden_truth(printed, truth) }
+  }
+
+  for paper in Paper.all {
+    for position in 0..other.decks[Int(paper)].size {
+      if paper != viewer or position >= hand_size {
+        other.decks[Int(paper)][position].truth = truth
+      }
+    }
+  }
+
+  other
+}
 
 test "a paper prints one card a morning, from its own hand, and draws another" {
   var game = Game(grid_town(), 1)

@@ -37,6 +37,13 @@ fn dice(game: Game, paper: Paper) -> Rng {
 // The biggest bluff that the editor dares, made with the dullest card, or else the best card told
 // truthfully. It's none if nobody in town would take the paper.
 pub fn choose_edition(game: Game, paper: Paper) -> Edition? {
+  // It opens no hand but its own, turns over no card, and doesn't work out the deal from the seed.
+  claim before Game.hand(_, whose) { whose == paper }
+  claim never uses Story.truth
+  claim never uses Story.is_honest
+  claim never uses Story.check
+  claim never uses cards.deal
+
   var rng = dice(game, paper)
   hand = game.hand(paper)
   best = try hand.max_by(card => card.truth)
@@ -96,6 +103,9 @@ pub fn choose_check(game: Game, paper: Paper) -> Size? {
   claim if result is some(best) {
     game.stories[best].claimed > 1 and dossier(game, game.stories[best]).reach >= 5
   }
+
+  // secrecy.stet proves that the cards make no difference, but the seed could give them away too.
+  claim never uses cards.deal
 
   bar = bar_tonight(game, paper)
   best = try game.checkable(paper).max_by(at => dossier(game, game.stories[at]).promise())

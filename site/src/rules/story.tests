@@ -8,6 +8,12 @@ fn told(truth: Level, claimed: Level, doorstep: House = 0, wary: [House] = []) -
   story
 }
 
+// The same story, with another card under it unless it has been turned over.
+pub fn with_hidden_truth(story: Story, truth: Level) -> Story {
+  if story.checker is not none { return story }
+  Story { ..story, card: Card { ..story.card, truth } }
+}
+
 fn burned(story: Story) -> List<House> { houses().filter(house => story.has_burned(house)) }
 
 expect cards.levels.map(level => told(1, level).takings) == [3, 6, 10, 15, 21]

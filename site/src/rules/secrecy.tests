@@ -1,0 +1,35 @@
+import random
+import ./cards { levels }
+import ./fixtures { random_move }
+import ./game { with_unseen_cards }
+import ./moves { play, settle }
+import ./rivals { choose_edition }
+import ./survey { invent_town }
+
+test "all week, a rival prints and checks the same whatever the unseen cards are" {
+  set_time_limit(120s)
+  var bluffs = 0, checks = 0
+  for seed in 0..20 {
+    var game = Game(invent_town(seed), seed), rng = random.new(seed)
+    while game.phase != :over {
+      for rival in [Paper.comet, :lantern] {
+        worlds = levels.map(truth => with_unseen_cards(game, rival, truth))
+        expect worlds[0] != worlds[4]
+        if game.phase == :printing and choose_edition(game, rival) is some(edition) {
+          for world in worlds { expect choose_edition(world, rival) == edition }
+          if game.hand(rival).all(card => card.truth < edition.claimed) { bluffs += 1 }
+        }
+
+        check = choose_check(game, rival)
+        for world in worlds { expect choose_check(world, rival) == check }
+        if check is not none { checks += 1 }
+      }
+
+      expect play(edit game, random_move(game, edit rng))
+      settle(edit game)
+    }
+  }
+
+  // Rivals who never bluffed or checked would pass all of that too.
+  expect bluffs >= 20 and checks >= 20
+}
