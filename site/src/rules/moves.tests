@@ -1,7 +1,7 @@
 import random
 import ./cards { Level }
 import ./fixtures { grid_town }
-import ./standing { standings, wary_of }
+import ./standing { Opinion, burners, opinions, standings, wary_of, winners }
 import ./story { Story }
 import ./survey { invent_town }
 import ./town { House, Town, houses }
@@ -39,21 +39,38 @@ test "rivals make the same checks whichever card is face down" {
 }
 
 // A plain model of one story, which keeps running totals where the game works them out.
-data Rumor { paper: Paper, rings: List<List<House>>, claimed: Int, corrected_rings: Int = 0 }
+data Rumor {
+  paper: Paper,
+  rings: List<List<House>>,
+  claimed: Int,
+  checker: Paper? = none,
+  corrected_rings: Int = 0,
+}
 
 data Model {
   rumors: List<Rumor> = [],
   coins: List<Int> = [10, 10, 10],
   lost: Set<(Paper, House)> = Set(),
+  deliveries: Map<(Paper, House), Int> = Map(),
+  first_bought: Map<(Paper, House), Int> = Map(),
+  clock: Int = 0,
+}
+
+fn Model.sell(edit self, paper: Paper, house: House) {
+  @coins[Int(paper)] += 1
+  @deliveries.get_or_insert((paper, house), 0) += 1
+  if not @first_bought.has((paper, house)) { @first_bought[(paper, house)] = @clock }
 }
 
 fn Model.print(edit self, story: Story) {
   @rumors.push(Rumor { paper: story.paper, rings: [[story.doorstep]], claimed: story.claimed })
-  @coins[Int(story.paper)] += 1
+  @sell(story.paper, story.doorstep)
 }
 
 fn Model.gossip(edit self, town: Town) {
-  for edit rumor in @rumors {
+  @clock += 1
+  for position in 0..@rumors.size {
+    rumor = copy @rumors[position]
     if rumor.rings.size > rumor.claimed { continue }
     tellers = rumor.rings[rumor.rings.size - 1]
     ring = houses().filter(house => {
@@ -62,32 +79,88 @@ fn Model.gossip(edit self, town: Town) {
       hears and not has_paid and not @lost.has((rumor.paper, house))
     })
 
-    @coins[Int(rumor.paper)] += ring.size
-    rumor.rings.push(ring)
+    for house in ring { @sell(rumor.paper, house) }
+    @rumors[position].rings.push(ring)
   }
 }
 
+fn Model.may_check(self, position: Int) -> Bool {
+  rumor = @rumors.get(position) else return false
+  rumor.paper != :bugle and rumor.checker is none and @coins[0] >= 10
+}
+
 fn Model.check(edit self, position: Int, story: Story) {
+  @rumors[position].checker = story.checker
   @coins[Int(story.checker else panic("nobody checked it"))] -= 10
   if story.claimed > story.truth() {
-    @rumors[position].corrected_rings = 1
+    @correct_next_ring(position)
   } else {
     @coins[Int(story.paper)] += 10
   }
 }
 
-fn Model.pass_night(edit self) {
-  for edit rumor in @rumors {
-    if rumor.corrected_rings == 0 { continue }
-    rumor.corrected_rings = min(rumor.corrected_rings + 2, rumor.rings.size)
-    for ring in rumor.rings[..rumor.corrected_rings] {
-      for house in ring { @lost.add((rumor.paper, house)) }
-    }
+fn Model.correct_next_ring(edit self, position: Int) {
+  rumor = copy @rumors[position]
+  ring = rumor.rings.get(rumor.corrected_rings) else return
+  checker = rumor.checker else panic("nobody checked it")
+  @rumors[position].corrected_rings += 1
+  for house in ring {
+    @lost.add((rumor.paper, house))
+    @deliveries.get_or_insert((checker, house), 0) += 1
   }
 }
 
+fn Model.pass_night(edit self) {
+  @clock += 1
+  for position in 0..@rumors.size {
+    if @rumors[position].corrected_rings == 0 { continue }
+    for _ in 0..2 { @correct_next_ring(position) }
+  }
+}
+
+fn Model.opinion(self, house: House) -> Opinion {
+  var ranking = List<(Int, Int, Int)>()
+  for paper in Paper.all {
+    had = @deliveries.get((paper, house)) else continue
+    if @lost.has((paper, house)) { continue }
+    ranking.push((-had, @first_bought.get((paper, house)) else 999, Int(paper)))
+  }
+
+  favorite: Paper? = match ranking.sorted() {
+    [] => none
+    [first, second, ..] if first.0 == second.0 and first.1 == second.1 => none
+    [first, ..] => Paper.all[first.2]
+  }
+
+  Opinion { favorite, distrusted: Paper.all.filter(paper => @lost.has((paper, house))) }
+}
+
+fn papers_with_most(counts: [Int]) -> List<Paper> {
+  Paper.all.filter(paper => counts[Int(paper)] == counts.max())
+}
+
+fn expect_same_books(game: Game, model: Model) {
+  all = standings(game.stories)
+  expect all.map(one => one.purse) == model.coins
+  expect model.coins.all(coins => coins >= 0)
+  for paper in Paper.all {
+    lost = houses().filter(house => model.lost.has((paper, house)))
+    expect wary_of(game.stories, paper) == Set.of(lost)
+  }
+
+  views = houses().map(house => model.opinion(house))
+  expect opinions(game.stories) == views
+  loyal = Paper.all.map(paper => Int(views.count(one => one.favorite == paper)))
+  burned = Paper.all.map(paper => Int(views.count(one => one.distrusted.has(paper))))
+  scores = Paper.all.map(paper => model.coins[Int(paper)] + 3 * loyal[Int(paper)])
+  expect all.map(one => Int(one.loyal)) == loyal and all.map(one => Int(one.burned)) == burned
+  expect all.map(one => one.score()) == scores
+  expect winners(all) == papers_with_most(scores)
+  expect burners(all) == if model.lost.is_empty() { [] } else { papers_with_most(burned) }
+}
+
 test "a week of random play keeps the same books as a plain model" {
-  seed = each(0..25)
+  seed = each(0..60)
   var game = Game(invent_town(seed), seed), model = Model {}, rng = random.new(seed)
   for _ in 0..7 {
     if game.phase == :printing {
@@ -101,20 +174,20 @@ test "a week of random play keeps the same books as a plain model" {
     settle(edit game)
     for story in game.stories[model.rumors.size..] { model.print(story) }
     for _ in 0..3 { model.gossip(game.town) }
-    if not play(edit game, :check(rng.below(18))) { expect play(edit game, :check_nothing) }
+    expect_same_books(game, model)
+
+    suspect = rng.below(18)
+    expect play(edit game, :check(suspect)) == model.may_check(suspect)
+    if not model.may_check(suspect) { expect play(edit game, :check_nothing) }
     for position in game.checked_today { model.check(position, game.stories[position]) }
+    expect_same_books(game, model)
+
     settle(edit game)
     model.pass_night()
-
-    expect standings(game.stories).map(one => one.purse) == model.coins
-    expect model.coins.all(coins => coins >= 0)
-    for paper in Paper.all {
-      lost = houses().filter(house => model.lost.has((paper, house)))
-      expect wary_of(game.stories, paper) == Set.of(lost)
-    }
-
+    expect_same_books(game, model)
     expect play(edit game, :sleep)
   }
 
   expect game.phase == :over
+  expect_same_books(game, model)
 }

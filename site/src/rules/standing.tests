@@ -53,3 +53,15 @@ test "no number of true stories makes up for one correction" {
   expect deliveries(stories, 0, :bugle) == 4 and favorite(stories, 0) == Paper.lantern
   expect distrusts(stories, 0, :bugle) and not distrusts(stories, 0, :comet)
 }
+
+test "papers that tie share the town, or the blame for burning it" {
+  all = standings([
+    finished(:bugle, 1, 2, checker: :lantern),
+    finished(:comet, 1, 2, doorstep: 63, checker: :lantern),
+    finished(:bugle, 3, 3, doorstep: 7),
+    finished(:comet, 3, 3, doorstep: 56),
+  ])
+
+  expect all.map(one => (one.score(), one.burned)) == [(56, 6), (56, 6), (26, 0)]
+  expect winners(all) == [:bugle, :comet] and burners(all) == [:bugle, :comet]
+}
