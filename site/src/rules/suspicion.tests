@@ -1,4 +1,7 @@
-import ./fixtures { advance_to, grid_town, print_dullest }
+import random
+import ./fixtures { advance_to, grid_town, print_dullest, random_move }
+import ./moves { play, player, settle }
+import ./survey { invent_town }
 
 const plain = Dossier { claimed: 4, exposed: 0, cleared: 0, is_one_too_many: false, reach: 30 }
 
@@ -35,4 +38,38 @@ test "the reach leaves out readers who are already lost" {
   // With the other five-star story exposed, this one could be the deck's true five again.
   expected = Dossier { claimed: 5, exposed: 1, cleared: 0, is_one_too_many: false, reach: 15 }
   expect dossier(game, game.stories[0]) == expected
+}
+
+// The trusting readers that a check tonight goes on to turn, if nobody prints or checks again.
+fn turned_by_check(game: Game, position: Size) -> Int {
+  var future = copy game
+  expect future.check(player, position)
+  advance_to(edit future, :over, sunday)
+  lie = future.stories[position]
+  lie.corrected().count(sale => not distrusts(game.stories, sale.house, lie.paper))
+}
+
+test "the reach is what a correction then turns, unless an earlier one gets in the story's way" {
+  var exact = 0, cut_short_by_sunday = 0
+  for seed in 0..60 {
+    var game = Game(invent_town(seed), seed), rng = random.new(seed)
+    while game.phase != :over {
+      for position in game.checkable(player) {
+        lie = game.stories[position]
+        if lie.is_honest() { continue }
+        seen = dossier(game, lie)
+        turned = turned_by_check(game, position)
+        expect turned <= seen.reach
+        if lie.is_spreading() and seen.exposed > 0 { continue }
+        expect turned == seen.reach
+        exact += 1
+        if seen.exposed == 0 and turned < game.forecast(lie).size { cut_short_by_sunday += 1 }
+      }
+
+      expect play(edit game, random_move(game, edit rng))
+      settle(edit game)
+    }
+  }
+
+  expect exact > 100 and cut_short_by_sunday > 10
 }
