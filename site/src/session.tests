@@ -1,5 +1,8 @@
-import test_tabs { css, open_blank_tab, wait }
+import json
+import test_tabs { BrowserTab, css, open_blank_tab, open_tab, wait }
 import ./playing { click_and_watch, open_town, open_with_big_lie, within }
+import ./rules/game { day_names }
+import ./rules/moves { player }
 
 with test_tabs
 
@@ -21,6 +24,36 @@ test "a reload in the middle of the night neither undoes a check nor repeats it"
   tab.visit("/")
   expect tab.texts(css(".paper li:first-child")) == ["19 coins", "35 coins", "13 coins"]
   expect tab.is_visible("Old Prattle") and tab.is_visible("Next morning")
+}
+
+// Makes a move, and expects a second tab, which has only the save to go on, to show the same.
+fn play_and_compare(tab: BrowserTab, label: Str) {
+  click_and_watch(tab, label)
+  restored = open_tab("/")
+  shown = css(".dateline, .desk, .papers")
+  expect restored.texts(shown) == tab.texts(shown)
+  restored.close()
+}
+
+test "all week, the saved game opens just as it was played" {
+  set_time_limit(180s)
+  tab = open_town(7)
+  for day, stars in [5, 2, 4, 1, 3, 5] {
+    tab.click("Claim {stars.with_noun("star", "stars")}")
+    play_and_compare(tab, "Print it face down")
+    check = "Check The Comet’s {day_names[day]} story"
+    play_and_compare(tab, if day is 0 | 3 { check } else { "Check nothing tonight" })
+    play_and_compare(tab, "Next morning")
+  }
+
+  play_and_compare(tab, "Check nothing tonight")
+  play_and_compare(tab, "See the final map")
+  expect tab.is_visible("Final edition")
+
+  // The rules, run outside the browser, make the same week of that save.
+  week = json.decode<History>(tab.stored(:local, "game") else "").replay()
+  expect week.phase == :over and week.stories.count(story => story.checker == player) == 2
+  expect tab.texts(css(".score")) == standing.standings(week.stories).map(one => "{one.score()}")
 }
 
 test "leaving town asks first, and stops the gossip that was under way" {

@@ -1,6 +1,6 @@
 import random
 import ./cards { Level }
-import ./fixtures { grid_town }
+import ./fixtures { grid_town, random_move }
 import ./standing { Opinion, burners, opinions, standings, wary_of, winners }
 import ./story { Story }
 import ./survey { invent_town }
@@ -36,6 +36,46 @@ test "rivals make the same checks whichever card is face down" {
   }
 
   expect 0 < times_checked < 30
+}
+
+fn reloaded(history: History) -> Game { json.decode<History>(json.encode(history)).replay() }
+
+test "after every move of a week, its save replays to the very same game" {
+  seed = each(0..12)
+  var game = Game(invent_town(seed), seed), history = History { seed }, rng = random.new(seed)
+  while game.phase != :over {
+    move = random_move(game, edit rng)
+    expect play(edit game, move)
+    settle(edit game)
+    history.moves.push(move)
+    expect reloaded(history) == game
+  }
+
+  expect history.moves.size == 20
+}
+
+test "moves that aren't allowed can be slipped into a save, and change nothing" {
+  var junk: List<Move> = [:print_nothing, :check_nothing, :sleep, :check(0), :check(1), :check(99)]
+  for subject in 0..24 {
+    junk.push(:print(Edition { subject, claimed: 5, doorstep: 9 }))
+  }
+
+  seed = each(0..6)
+  var game = Game(invent_town(seed), seed), history = History { seed }, rng = random.new(seed)
+  loop {
+    for move in junk {
+      var trial = copy game
+      if not play(edit trial, move) { history.moves.push(move) }
+    }
+
+    if game.phase == :over { break }
+    move = random_move(game, edit rng)
+    expect play(edit game, move)
+    settle(edit game)
+    history.moves.push(move)
+  }
+
+  expect history.moves.size > 500 and reloaded(history) == game
 }
 
 // A plain model of one story, which keeps running totals where the game works them out.
