@@ -9,4 +9,8 @@ limits site
   only site/src/desk/ may use site/src/rules/story.Story.is_honest
   only site/src/draft, site/src/desk/composer, site/src/rules/rivals may use site/src/rules/game.Game.hand
 
+  // Only a move prints or checks a story, so a view can't try a check to see what it finds.
+  only site/src/rules/moves may use site/src/rules/game.Game.print, site/src/rules/game.Game.check
+  only site/src/rules/game may use site/src/rules/story.Story.check
+
 ui site/

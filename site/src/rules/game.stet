@@ -82,6 +82,14 @@ pub fn Game.print(edit self, paper: Paper, edition: Edition) -> Bool {
   claim if not result { identical(self, old self) }
   claim if result { not distrusts(old @stories, edition.doorstep, paper) }
 
+  // The card that goes face down is the one that was chosen from the paper's own hand.
+  claim if result {
+    @stories.size == old @stories.size + 1 and any card in (old self).hand(paper) {
+      card.subject == edition.subject
+        and @stories.last() == Story(paper, @day, card, edition.claimed, edition.doorstep)
+    }
+  }
+
   if @phase != :printing or distrusts(@stories, edition.doorstep, paper) { return false }
   if @stories.any(story => story.paper == paper and story.day == @day) { return false }
   position = @hand(paper).find_where(card => card.subject == edition.subject) else return false
