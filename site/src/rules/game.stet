@@ -4,10 +4,9 @@ import random
 import ./cards { Card, Level, Subject }
 import ./paper { Paper }
 import ./standing {
-  check_fee, coins_due, no_poorer, distrusts, favorite, have_same_effect, purse, same_loyalty,
-  same_trust, wary_of,
+  check_fee, coins_due, distrusts, favorite, no_poorer, purse, same_loyalty, same_trust, wary_of,
 }
-import ./story { Sale, Story, correction_lanes_a_night, same_forecast, story_lanes_a_day }
+import ./story { Sale, Story, correction_lanes_a_night, story_lanes_a_day }
 import ./town { House, Town }
 
 pub const hand_size = 3
@@ -126,7 +125,6 @@ pub fn Game.checkable(self, checker: Paper) -> List<Size> {
 // Returns false if the check isn't allowed.
 pub fn Game.check(edit self, checker: Paper, position: Size) -> Bool {
   claim if not result { identical(self, old self) }
-
   claim result == old @can_check(checker, position)
 
   // It marks that story as this paper's to have checked, and touches no other.
@@ -152,7 +150,7 @@ pub fn Game.check(edit self, checker: Paper, position: Size) -> Bool {
     }
   }
 
-  // Nor does anybody's loyalty, or whom any story has yet to reach.
+  // It changes nobody's loyalty either, nor whom any story has yet to reach.
   claim if result and @stories[position].claimed <= @stories[position].truth() {
     every house: House { favorite(@stories, house) == favorite(old @stories, house) }
   }
@@ -174,7 +172,6 @@ pub fn Game.check(edit self, checker: Paper, position: Size) -> Bool {
     if @stories[position].is_honest() { @forecast(@stories[i]) == (old self).forecast(was) }
   } by {
     same_trust(@stories, old @stories, was.paper)
-    same_forecast(@stories[i], was, @town, wary_of(@stories, was.paper))
   }
 
   true
@@ -203,7 +200,6 @@ pub fn Game.advance(edit self) {
     :checking => @phase = :correcting(0)
     :correcting(lanes) => {
       for edit story in @stories { story.chase() }
-      proof no_poorer(old @stories, @stories)
       @phase = if lanes + 1 < correction_lanes_a_night { :correcting(lanes + 1) } else { :resting }
     }
     :resting => @start_next_day()

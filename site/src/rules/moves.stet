@@ -47,13 +47,7 @@ pub fn play(edit game: Game, move: Move) -> Bool {
   }
 
   if not is_made { return false }
-  for rival in rivals_in_turn(game) {
-    invariant keeps_grudges(old game.stories, game.stories)
-      and keeps_sales(old game.stories, game.stories)
-
-    take_turn(edit game, rival)
-  }
-
+  for rival in rivals_in_turn(game) { take_turn(edit game, rival) }
   game.advance()
   true
 }

@@ -73,7 +73,7 @@ fn choose_doorstep(game: Game, paper: Paper, card: Card, claimed: Level, edit rn
 }
 
 // How many readers this editor has to expect to turn tonight, to pay for a check.
-pub fn bar_tonight(game: Game, paper: Paper) -> Size {
+fn bar_tonight(game: Game, paper: Paper) -> Size {
   claim 4 <= result <= 30
 
   var rng = dice(game, paper)

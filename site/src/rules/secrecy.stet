@@ -1,9 +1,9 @@
-// Rivals don't peek. In two games that differ only in cards that nobody has shown, they do the
-// same.
+// Rivals don't peek. In two games that differ only in cards that nobody has shown, they make the
+// same checks. Nothing imports this module, but `stet prove` proves it.
 import ./game { Game }
 import ./paper { Paper }
-import ./rivals { bar_tonight, is_tempting, ranks_with_or_above, choose_check, choose_edition }
-import ./standing { purse, same_trust, same_loyalty, times_cleared, times_exposed, wary_of }
+import ./rivals { choose_check, is_tempting, ranks_with_or_above }
+import ./standing { purse, same_trust, times_cleared, times_exposed, wary_of }
 import ./story { Story, same_forecast }
 import ./suspicion { dossier, is_one_too_many }
 
@@ -61,9 +61,7 @@ proof fn checks_too(a: Game, b: Game, rival: Paper) {
   same_purse(a.stories, b.stories, rival)
   if choose_check(a, rival) is some(at) {
     dossiers_hide_the_cards(a, a.stories[at], b, b.stories[at])
-    prove bar_tonight(a, rival) == bar_tonight(b, rival)
     prove b.can_check(rival, at)
-    prove is_tempting(a, rival, at)
     prove is_tempting(b, rival, at)
     prove choose_check(b, rival) is not none
     if choose_check(b, rival) is some(best) {

@@ -118,7 +118,7 @@ pub spec fn coins_due(stories: [Story], paper: Paper) -> Int {
   starting_purse + stories.sum(story => coins_from(story, paper))
 }
 
-pub spec fn coins_from(story: Story, paper: Paper) -> Int {
+spec fn coins_from(story: Story, paper: Paper) -> Int {
   paid = if story.checker == paper { check_fee } else { 0 }
   damages = if story.checker is not none and story.claimed <= story.truth() { check_fee } else { 0 }
   (if story.paper == paper { story.households_reached() + damages } else { 0 }) - paid
@@ -229,6 +229,7 @@ pub proof fn same_loyalty(a: [Story], b: [Story], house: House) {
   prove if favorite(b, house) is some(paper) { favorite(a, house) == paper }
 }
 
+// More sales never make a paper poorer.
 pub proof fn no_poorer(before: [Story], after: [Story]) {
   require before.size == after.size and every i, was in before {
     after[i].paper == was.paper

@@ -234,6 +234,7 @@ pub fn Story.forecast(self, town: Town, wary: Set<House>) -> List<Sale> {
   future.sales
 }
 
+// Neither the card nor a check makes any difference to a forecast.
 pub proof fn same_forecast(a: Story, b: Story, town: Town, wary: Set<House>) {
   require a.paper == b.paper and a.day == b.day and a.claimed == b.claimed
   require identical(a.sales, b.sales) and a.lanes_run == b.lanes_run
