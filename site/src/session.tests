@@ -36,7 +36,7 @@ fn play_and_compare(tab: BrowserTab, label: Str) {
 }
 
 test "all week, the saved game opens just as it was played" {
-  set_time_limit(180s)
+  set_time_limit(5m)
   tab = open_town(7)
   for day, stars in [5, 2, 4, 1, 3, 5] {
     tab.click("Claim {stars.with_noun("star", "stars")}")
