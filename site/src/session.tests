@@ -80,6 +80,14 @@ test "looking at a friend's town doesn't lose the saved game" {
   expect tab.is_visible("Do you believe them?")
 }
 
+test "printing in a friend's town doesn't silently replace the saved game" {
+  tab = open_with_big_lie()
+  tab.visit("/?town=8")
+  tab.click("Print it face down")
+  tab.visit("/")
+  expect tab.is_visible("Old Prattle") and tab.is_visible("Do you believe them?")
+}
+
 test "two tabs each play their own game, and the last to move is saved" {
   (first, second) = (open_town(7), open_town(7))
   first.click("Claim 1 star")
