@@ -1,8 +1,10 @@
 import json
+import random
 import test_tabs { BrowserTab, css, open_blank_tab, open_tab, wait }
 import ./playing { click_and_watch, open_town, open_with_big_lie, within }
+import ./rules/fixtures { random_move }
 import ./rules/game { day_names }
-import ./rules/moves { player }
+import ./rules/moves { player, settle }
 
 with test_tabs
 
@@ -86,6 +88,67 @@ test "printing in a friend's town doesn't silently replace the saved game" {
   tab.click("Print it face down")
   tab.visit("/")
   expect tab.is_visible("Old Prattle") and tab.is_visible("Do you believe them?")
+}
+
+// The first moves of a week of random play, as they're saved. The whole week has 20.
+fn save_after(moves: Int, seed: Int) -> Text {
+  var kept = History { seed }, rng = random.new(seed)
+  var week = kept.replay()
+  for _ in 0..moves {
+    move = random_move(week, edit rng)
+    expect play(edit week, move)
+    settle(edit week)
+    kept.moves.push(move)
+  }
+
+  json.encode(kept)
+}
+
+// Opens town 7 after this many moves. Another tab then saves `other`.
+fn open_beside(moves: Int, other: Str) -> BrowserTab {
+  tab = open_blank_tab()
+  tab.store(:local, "muted", "true")
+  tab.store(:local, "game", save_after(moves, 7))
+  tab.visit("/")
+  tab.set_frame_rate(2)
+  tab.store(:local, "game", other)
+  tab
+}
+
+// Each button that saves, and how far into the week it's pressed.
+const saving_buttons: List<(Int, Text)> = [
+  (0, "Print it face down"), (0, "New town"), (1, "Check The Comet’s Monday story"),
+  (1, "Check nothing tonight"), (2, "Next morning"), (20, "New town"), (20, "Replay this town"),
+  (20, "Play a new town"),
+]
+
+test "an unfinished week that the page isn't playing is replaced only if the player agrees" {
+  set_time_limit(120s)
+  (moves, label) = saving_buttons[each(0..saving_buttons.size)]
+
+  // That's a week in another town, or this one further on.
+  other = if moves == 20 or each(true, false) { save_after(1, 8) } else { save_after(19, 7) }
+  tab = open_beside(moves, other)
+  shown = tab.texts(css(".dateline, .desk, .papers"))
+  click_and_watch(tab, label)
+  expect tab.stored(:local, "game") == other
+  click_and_watch(tab, "Keep it")
+  expect tab.stored(:local, "game") == other
+  expect tab.texts(css(".dateline, .desk, .papers")) == shown
+
+  click_and_watch(tab, label)
+  click_and_watch(tab, "Give it up")
+  week = json.decode<History>(tab.stored(:local, "game") else "")
+  expect week.moves.size == if label.contains("town") { 0 } else { moves + 1 }
+  expect tab.texts(css(".score"))
+    == standing.standings(week.replay().stories).map(one => "{one.score()}")
+}
+
+test "nobody is asked about a save that's finished, not begun, or just behind the page" {
+  (moves, seed) = each((20, 8), (0, 8), (1, 7))
+  tab = open_beside(2, save_after(moves, seed))
+  tab.click("Next morning")
+  expect tab.stored(:local, "game") == save_after(3, 7)
 }
 
 test "two tabs each play their own game, and the last to move is saved" {
