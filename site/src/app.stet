@@ -1,4 +1,3 @@
-import browser
 import icons { Icon }
 import widgets/dialog
 import widgets/toasts
@@ -10,6 +9,9 @@ import ./rules/game { day_names }
 import ./scoreboard { Scoreboard }
 import ./session
 import ./sound
+
+// Every control saves the game through the one function that asks before it replaces another week.
+claim never uses Storage.set except [session.save, sound.toggle]
 
 view Page() {
   <div class="page light">
@@ -63,7 +65,7 @@ view Masthead() {
 }
 
 fn share_town() {
-  link = "{window.location.origin}/?town={session.game.seed}"
+  link = session.link_to(session.game.seed)
   if await Clipboard.write(link) {
     toasts.show("Link copied. It opens this town, with the same cards.")
   } else {
@@ -72,7 +74,7 @@ fn share_town() {
 }
 
 fn leave_town() {
-  if not session.game.stories.is_empty() and session.game.phase != :over {
+  if session.game.is_unfinished() {
     is_sure = await dialog.confirm(
       "Leave {session.town.name}?",
       detail: "This week’s game will be lost.",

@@ -1,6 +1,8 @@
 // The game that's on the page.
+import browser
 import router
 import storage
+import widgets/dialog
 import ./draft
 import ./rules/couriers { Courier, couriers_between }
 import ./rules/moves { History, Move, play }
@@ -41,21 +43,52 @@ fn opening_history() -> History {
   History { seed: linked else Random.below(town_count) }
 }
 
-pub fn start(seed: Int) {
-  @history = History { seed }
+pub fn link_to(seed: Int) -> Text { "{window.location.origin}/?town={seed}" }
+
+// The browser saves one game. After a friend's link, or a move in another tab, that isn't the one
+// on this page, so the player is asked before it's lost.
+fn may_replace_save() -> Bool {
+  @saved.read_again()
+  kept = copy @saved.found else return true
+  if @history.goes_on_from(kept) { return true }
+  week = kept.replay()
+  if not week.is_unfinished() { return true }
+  await dialog.confirm(
+    "Give up your saved week in {week.town.name}?",
+    detail: "This browser saves one game. To go on with that one, open {link_to(kept.seed)}",
+    accept: "Give it up",
+    decline: "Keep it",
+  )
+}
+
+// Returns false, and changes nothing, if the player would rather keep the game that's saved.
+pub fn save(next: History) -> Bool {
+  if not await may_replace_save() { return false }
+  @history = next
+  @saved.set(next)
+  true
+}
+
+pub action start(seed: Int) {
+  skip if running
+
+  if not await save(History { seed }) { return }
+
+  // If the address still named another town, a reload would go back there.
+  if seed != @game.seed { router.replace("/") }
   @game = @history.replay()
   move_on()
 }
 
-pub fn start_new_town() {
-  // If the address still named a town, a reload would go back there.
-  router.replace("/")
-  start(Random.below(town_count))
-}
+pub fn start_new_town() { start(Random.below(town_count)) }
 
-pub fn make(move: Move) {
-  if not play(edit @game, move) { return }
-  @history.moves.push(move)
+pub action make(move: Move) {
+  skip if running
+
+  var next = copy @game
+  if not play(edit next, move) { return }
+  if not await save(History { ..@history, moves: @history.moves + [move] }) { return }
+  @game = next
   if move is :print(_) { sound.press() }
   if move is :check(_) | :check_nothing { sound_verdicts() }
   move_on()
@@ -75,7 +108,6 @@ fn sound_arrivals() {
 }
 
 fn move_on() {
-  @saved.set(@history)
   draft.clear()
   spotlight.clear()
   travel()

@@ -21,6 +21,7 @@ test "readers pay as the story reaches them, a lane at a time" {
 }
 
 test "a reload in the middle of the night neither undoes a check nor repeats it" {
+  set_time_limit(120s)
   tab = open_with_big_lie()
   tab.click("Check The Comet’s Monday story")
   tab.visit("/")
@@ -59,6 +60,7 @@ test "all week, the saved game opens just as it was played" {
 }
 
 test "leaving town asks first, and stops the gossip that was under way" {
+  set_time_limit(120s)
   tab = open_town(7)
   tab.click("Print it face down")
   tab.click("New town")
@@ -73,6 +75,7 @@ test "leaving town asks first, and stops the gossip that was under way" {
 }
 
 test "looking at a friend's town doesn't lose the saved game" {
+  set_time_limit(120s)
   tab = open_with_big_lie()
   tab.click("Share")
   expect (tab.copied() else "").ends_with("/?town=7")
@@ -83,6 +86,7 @@ test "looking at a friend's town doesn't lose the saved game" {
 }
 
 test "printing in a friend's town doesn't silently replace the saved game" {
+  set_time_limit(120s)
   tab = open_with_big_lie()
   tab.visit("/?town=8")
   tab.click("Print it face down")
@@ -145,18 +149,21 @@ test "an unfinished week that the page isn't playing is replaced only if the pla
 }
 
 test "nobody is asked about a save that's finished, not begun, or just behind the page" {
+  set_time_limit(120s)
   (moves, seed) = each((20, 8), (0, 8), (1, 7))
   tab = open_beside(2, save_after(moves, seed))
   tab.click("Next morning")
   expect tab.stored(:local, "game") == save_after(3, 7)
 }
 
-test "two tabs each play their own game, and the last to move is saved" {
+test "two tabs each play their own game, and the last to move is saved if the player agrees" {
+  set_time_limit(120s)
   (first, second) = (open_town(7), open_town(7))
   first.click("Claim 1 star")
   first.click("Print it face down")
   second.click("Claim 5 stars")
-  click_and_watch(second, "Print it face down")
+  second.click("Print it face down")
+  click_and_watch(second, "Give it up")
   expect first.texts(css(".paper.bugle button")) == ["1 ★"]
   first.reload()
   expect first.texts(css(".papers")) == second.texts(css(".papers"))

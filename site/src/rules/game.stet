@@ -177,6 +177,9 @@ pub fn Game.check(edit self, checker: Paper, position: Size) -> Bool {
   true
 }
 
+// Whether the week has begun and isn't over, so that leaving it would lose something.
+pub fn Game.is_unfinished(self) -> Bool { not @stories.is_empty() and @phase != :over }
+
 // Whether stories or corrections are traveling, so that there's nothing to decide.
 pub fn Game.is_under_way(self) -> Bool { @phase is :spreading(_) | :correcting(_) }
 

@@ -23,6 +23,11 @@ pub fn History.replay(self) -> Game {
   game
 }
 
+// Whether this is the same week as `earlier`, at that point or a later one.
+pub fn History.goes_on_from(self, earlier: History) -> Bool {
+  @seed == earlier.seed and @moves[..min(earlier.moves.size, @moves.size)] == earlier.moves
+}
+
 // Returns false, and changes nothing, if the move isn't allowed now.
 pub fn play(edit game: Game, move: Move) -> Bool {
   claim if not result { identical(game, old game) }
