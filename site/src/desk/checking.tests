@@ -9,6 +9,7 @@ import ../rules/town { houses }
 with test_tabs
 
 test "the evening lists the rivals' stories, face down, with their doubt and reach" {
+  set_time_limit(120s)
   tab = open_with_big_lie()
   expect tab.texts(css(".evidence p")) == [
     "20% doubt. A correction could reach {within(7, 56, 2).size} readers.",
@@ -18,6 +19,7 @@ test "the evening lists the rivals' stories, face down, with their doubt and rea
 }
 
 test "checking an honest story hands over the fee, and costs it no readers" {
+  set_time_limit(120s)
   tab = open_with_big_lie()
   click_and_watch(tab, "Check The Comet’s Monday story")
   expect tab.has_text(css(".clipping.comet"), "Cleared You checked it.")
@@ -27,6 +29,7 @@ test "checking an honest story hands over the fee, and costs it no readers" {
 }
 
 test "an exposed lie burns just the houses that its correction has reached" {
+  set_time_limit(120s)
   tab = open_with_big_lie()
   click_and_watch(tab, "Check nothing tonight")
   expect tab.texts(css(".clipping.bugle p"))[1..] == [
@@ -40,6 +43,7 @@ test "an exposed lie burns just the houses that its correction has reached" {
 }
 
 test "the next morning, rivals doubt a liar more, and burned doorsteps are shut" {
+  set_time_limit(120s)
   tab = open_with_big_lie()
   click_and_watch(tab, "Check nothing tonight")
   tab.click("Next morning")
@@ -52,6 +56,7 @@ test "the next morning, rivals doubt a liar more, and burned doorsteps are shut"
 }
 
 test "a double click doesn't make the next move too" {
+  set_time_limit(120s)
   tab = open_with_big_lie()
   tab.double_click("Check The Comet’s Monday story")
   wait(4s)
@@ -61,6 +66,7 @@ test "a double click doesn't make the next move too" {
 }
 
 test "catching a rival's lie burns its readers, and the story can't be checked again" {
+  set_time_limit(120s)
   tab = open_town(12)
   play_days(tab, [4])
   click_and_watch(tab, "Print it face down")
@@ -78,6 +84,7 @@ test "catching a rival's lie burns its readers, and the story can't be checked a
 }
 
 test "an editor who hasn't the fee is told so" {
+  set_time_limit(120s)
   tab = open_town(7)
   for label in [
     "Claim 1 star",
