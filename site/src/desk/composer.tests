@@ -1,5 +1,7 @@
 import test_tabs { css }
-import ../playing { click_map, colors_by_house, open_town, place_of, within }
+import ../playing {
+  click_and_watch, click_map, colors_by_house, open_town, open_with_big_lie, place_of, within,
+}
 import ../rules/point { Point }
 import ../rules/town { houses }
 
@@ -35,4 +37,28 @@ test "a click on a house moves the doorstep, and the map rings just the readers"
   expect tab.value("Doorstep") == "3"
   rings = colors_by_house(tab, 7, -24.0, -3.0)
   expect houses().filter(house => rings[house] == player.color) == within(7, 3, 2)
+}
+
+test "the readers promised leave out those whom last night's correction will get to first" {
+  set_time_limit(120s)
+  tab = open_with_big_lie()
+  click_and_watch(tab, "Check nothing tonight")
+  tab.click("Next morning")
+
+  // This is a true four. Its last lane is run on Wednesday, by when four of those houses are
+  // burned.
+  tab.type("Doorstep", "Twigg")
+  tab.click("Claim 4 stars")
+  promised = tab.texts(css(".figures dd"))[0]
+  for label in [
+    "Print it face down",
+    "Check nothing tonight",
+    "Next morning",
+    "Print it face down",
+  ] {
+    click_and_watch(tab, label)
+  }
+
+  expect tab.name_of(css(".paper.bugle button:nth-child(2)")).contains(", 10 readers,")
+  expect promised == "10"
 }
