@@ -1,5 +1,7 @@
-import ./fixtures { advance_to, grid_town, print_dullest }
+import ./fixtures { advance_to, grid_town, print_dullest, random_move }
+import ./moves { play }
 import ./story { with_hidden_truth }
+import ./survey { invent_town }
 
 // The same game, except that every card which `viewer` can't see has this truth.
 pub fn with_unseen_cards(game: Game, viewer: Paper, truth: Level) -> Game {
@@ -87,4 +89,31 @@ test "the edge of Saturday's lie outruns its correction" {
   expect game.correction_range() == 4 and game.check(:comet, 0)
   advance_to(edit game, :over, sunday)
   expect game.stories[0].takings == 21 and wary_of(game.stories, :bugle).size == 15
+}
+
+// Each story's sales when the week ends, if nobody prints or checks again.
+fn final_sales(game: Game) -> List<List<Sale>> {
+  var future = copy game
+  advance_to(edit future, :over, sunday)
+  future.stories.map(story => story.sales)
+}
+
+test "at every step of a week, a forecast is what happens unless there's another check" {
+  seed = each(0..40)
+  var game = Game(invent_town(seed), seed), rng = random.new(seed)
+  while game.phase != :over {
+    expect game.stories.map(story => game.forecast(story)) == final_sales(game)
+    if game.is_under_way() {
+      game.advance()
+      continue
+    }
+
+    before = copy game
+    expect play(edit game, random_move(game, edit rng))
+
+    // So is the forecast of a story that's yet to be printed.
+    printed = before.stories.size
+    expect game.stories[printed..].map(story => before.forecast(story))
+      == final_sales(game)[printed..]
+  }
 }

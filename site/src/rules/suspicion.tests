@@ -49,8 +49,8 @@ fn turned_by_check(game: Game, position: Size) -> Int {
   lie.corrected().count(sale => not distrusts(game.stories, sale.house, lie.paper))
 }
 
-test "the reach is what a correction then turns, unless an earlier one gets in the story's way" {
-  var exact = 0, cut_short_by_sunday = 0
+test "the reach is what a correction then turns" {
+  var exact = 0, in_the_way = 0, cut_short_by_sunday = 0
   for seed in 0..60 {
     var game = Game(invent_town(seed), seed), rng = random.new(seed)
     while game.phase != :over {
@@ -59,10 +59,9 @@ test "the reach is what a correction then turns, unless an earlier one gets in t
         if lie.is_honest() { continue }
         seen = dossier(game, lie)
         turned = turned_by_check(game, position)
-        expect turned <= seen.reach
-        if lie.is_spreading() and seen.exposed > 0 { continue }
         expect turned == seen.reach
         exact += 1
+        if lie.is_spreading() and seen.exposed > 0 { in_the_way += 1 }
         if seen.exposed == 0 and turned < game.forecast(lie).size { cut_short_by_sunday += 1 }
       }
 
@@ -71,5 +70,5 @@ test "the reach is what a correction then turns, unless an earlier one gets in t
     }
   }
 
-  expect exact > 100 and cut_short_by_sunday > 10
+  expect exact > 100 and in_the_way > 10 and cut_short_by_sunday > 10
 }
