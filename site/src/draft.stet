@@ -3,7 +3,6 @@
 import ./rules/cards { Card, Level }
 import ./rules/game { Game }
 import ./rules/moves { player }
-import ./rules/standing { wary_of }
 import ./rules/story { Story }
 import ./rules/town { House, houses }
 import ./session
@@ -12,8 +11,8 @@ var chosen_card: Card? = none
 var chosen_claim: Level? = none
 var chosen_doorstep: House? = none
 
-live wary = wary_of(session.game.stories, player)
-pub live doorsteps = houses().filter(house => not @wary.has(house))
+live wary = session.game.wariness(player)
+pub live doorsteps = houses().filter(house => not @wary.today.has(house))
 
 // It's none unless it's time to print, and someone would still take the paper.
 pub live front_page = compose(session.game)

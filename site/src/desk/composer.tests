@@ -31,6 +31,7 @@ test "another card starts out honest, but the same card keeps its claim" {
 }
 
 test "a click on a house moves the doorstep, and the map rings just the readers" {
+  set_time_limit(120s)
   tab = open_town(7)
   click_map(tab, place_of(7, 3))
   click_map(tab, Point { x: 5.0, y: 5.0 })

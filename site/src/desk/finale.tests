@@ -27,13 +27,13 @@ test "the final edition and the map agree with the week's stories" {
     "Shed Sighted Over France Tuesday The Bugle ★★★★ 31 Honest",
     "Pale Figure Seen in Library Wednesday The Bugle ★★★ 23 Honest",
     "Pike Drags Angler Into River Really: Angler Catches Nothing Thursday The Bugle ★☆☆ 23 Got away",
-    "Next Tuesday Has Been Canceled Friday The Bugle ★★★★★ 24 Cleared",
+    "Next Tuesday Has Been Canceled Friday The Bugle ★★★★★ 27 Cleared",
     "Mayor Bet Treasury on Darts Really: Mayor Mislays Hat Saturday The Bugle ★☆☆☆ 21 Exposed",
   ]
   tab.click("Close")
 
   // The Bugle has its first ten coins, one from each of those readers, and Friday's fee.
-  expect tab.texts(css(".paper.bugle li"))[0] == "{10 + 23 + 31 + 23 + 23 + 24 + 21 + 10} coins"
+  expect tab.texts(css(".paper.bugle li"))[0] == "{10 + 23 + 31 + 23 + 23 + 27 + 21 + 10} coins"
 
   tab.click("Replay this town")
   expect tab.texts(css(".score")) == ["10", "10", "10"] and tab.is_visible("Old Prattle")

@@ -4,9 +4,10 @@ import random
 import ./cards { Card, Level, Subject }
 import ./paper { Paper }
 import ./standing {
-  check_fee, coins_due, distrusts, favorite, no_poorer, purse, same_loyalty, same_trust, wary_of,
+  check_fee, coins_due, distrusts, favorite, have_same_effect, no_poorer, purse, same_loyalty,
+  same_trust, same_trust_after, wary_after, wary_of,
 }
-import ./story { Sale, Story, correction_lanes_a_night, story_lanes_a_day }
+import ./story { Sale, Story, Wariness, correction_lanes_a_night, story_lanes_a_day }
 import ./town { House, Town }
 
 pub const hand_size = 3
@@ -171,7 +172,7 @@ pub fn Game.check(edit self, checker: Paper, position: Size) -> Bool {
   prove every i, was in old @stories {
     if @stories[position].is_honest() { @forecast(@stories[i]) == (old self).forecast(was) }
   } by {
-    same_trust(@stories, old @stories, was.paper)
+    same_wariness(self, old self, was.paper)
   }
 
   true
@@ -249,9 +250,36 @@ fn Game.start_next_day(edit self) {
   @phase = if @day == sunday { :spreading(0) } else { :printing }
 }
 
-// All the sales that a story will make, as trust stands now.
+// Who refuses a paper now, and who will once the corrections on their way have walked tonight.
+pub fn Game.wariness(self, paper: Paper) -> Wariness {
+  Wariness {
+    day: @day,
+    today: wary_of(@stories, paper),
+    tomorrow: wary_after(@stories, paper, @lanes_left_tonight(), @town),
+  }
+}
+
+// Neither a card nor a check that found nothing makes any difference to that.
+pub proof fn same_wariness(a: Game, b: Game, paper: Paper) {
+  require identical(a.town, b.town) and a.day == b.day and a.phase == b.phase
+  require have_same_effect(a.stories, b.stories)
+  claim identical(a.wariness(paper), b.wariness(paper))
+
+  same_trust(a.stories, b.stories, paper)
+  same_trust_after(a.stories, b.stories, paper, a.lanes_left_tonight(), a.town)
+}
+
+fn Game.lanes_left_tonight(self) -> Int {
+  match @phase {
+    :printing | :spreading(_) | :checking => correction_lanes_a_night
+    :correcting(walked) => correction_lanes_a_night - walked
+    :resting | :over => 0
+  }
+}
+
+// All the sales that a story will make, unless a check starts another correction.
 pub fn Game.forecast(self, story: Story) -> List<Sale> {
-  story.forecast(@town, wary_of(@stories, story.paper))
+  story.forecast(@town, @wariness(story.paper))
 }
 
 // How far a correction that sets out tonight can walk before the week ends.

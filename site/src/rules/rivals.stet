@@ -3,7 +3,7 @@ import random { Rng }
 import ./cards { Card, Level, levels }
 import ./game { Edition, Game }
 import ./paper { Paper }
-import ./standing { favorite, wary_of }
+import ./standing { favorite }
 import ./story { Story }
 import ./suspicion { dossier, honesty_never_hurts }
 import ./town { House, houses }
@@ -63,9 +63,9 @@ pub fn choose_edition(game: Game, paper: Paper) -> Edition? {
 
 // The best of a few doorsteps. A reader who isn't loyal yet counts double.
 fn choose_doorstep(game: Game, paper: Paper, card: Card, claimed: Level, edit rng: Rng) -> House? {
-  wary = wary_of(game.stories, paper)
+  wary = game.wariness(paper)
   worth = houses().map(house => if favorite(game.stories, house) == paper { 1 } else { 2 })
-  doorsteps = rng.sample(houses().filter(house => not wary.has(house)), doorsteps_considered)
+  doorsteps = rng.sample(houses().filter(house => not wary.today.has(house)), doorsteps_considered)
   doorsteps.max_by(doorstep => {
     sales = Story(paper, game.day, card, claimed, doorstep).forecast(game.town, wary)
     sales.sum(sale => worth[sale.house])

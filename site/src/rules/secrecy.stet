@@ -1,9 +1,9 @@
 // Rivals don't peek. In two games that differ only in cards that nobody has shown, they make the
 // same checks. Nothing imports this module, but `stet prove` proves it.
-import ./game { Game }
+import ./game { Game, same_wariness }
 import ./paper { Paper }
 import ./rivals { choose_check, is_tempting, ranks_with_or_above }
-import ./standing { purse, same_trust, times_cleared, times_exposed, wary_of }
+import ./standing { purse, times_cleared, times_exposed }
 import ./story { Story, same_forecast }
 import ./suspicion { dossier, is_one_too_many }
 
@@ -36,8 +36,8 @@ pub proof fn dossiers_hide_the_cards(a: Game, in_a: Story, b: Game, in_b: Story)
   require games_look_alike(a, b) and look_alike(in_a, in_b)
   claim dossier(a, in_a) == dossier(b, in_b)
 
-  same_trust(a.stories, b.stories, in_a.paper)
-  same_forecast(in_a, in_b, a.town, wary_of(a.stories, in_a.paper))
+  same_wariness(a, b, in_a.paper)
+  same_forecast(in_a, in_b, a.town, a.wariness(in_a.paper))
   same_record(a.stories, b.stories, in_a)
 }
 
@@ -49,14 +49,10 @@ pub proof fn checks_ignore_the_cards(a: Game, b: Game, rival: Paper) {
   checks_too(b, a, rival)
 }
 
-// If the rival checks a story in one game, it checks that story or a better one in the other.
+// If the rival checks a story in one game, it checks that story in the other.
 proof fn checks_too(a: Game, b: Game, rival: Paper) {
   require games_look_alike(a, b)
-  claim if choose_check(a, rival) is some(at) {
-    choose_check(b, rival) is some(best)
-      and ranks_with_or_above(b, best, at)
-      and ranks_with_or_above(a, best, at)
-  }
+  claim if choose_check(a, rival) is some(at) { choose_check(b, rival) == at }
 
   same_purse(a.stories, b.stories, rival)
   if choose_check(a, rival) is some(at) {
@@ -66,6 +62,8 @@ proof fn checks_too(a: Game, b: Game, rival: Paper) {
     prove choose_check(b, rival) is not none
     if choose_check(b, rival) is some(best) {
       dossiers_hide_the_cards(a, a.stories[best], b, b.stories[best])
+      prove a.can_check(rival, best)
+      prove ranks_with_or_above(a, at, best) and ranks_with_or_above(b, best, at)
     }
   }
 }

@@ -1,8 +1,8 @@
 // Trust, loyalty, money and the score. None of these is stored: each is worked out from the stories
 // that have been printed, so nothing else can change them.
 import ./paper { Paper }
-import ./story { Story }
-import ./town { House, houses }
+import ./story { Story, Wariness, same_forecast }
+import ./town { House, Town, houses }
 
 pub const starting_purse = 10
 pub const check_fee = 10
@@ -53,6 +53,14 @@ pub fn wary_of(stories: [Story], paper: Paper) -> Set<House> {
   claim result.size == houses().count(house => distrusts(stories, house, paper))
 
   Set.of(houses().filter(house => distrusts(stories, house, paper)))
+}
+
+// Who will distrust a paper once its corrections have walked this many more lanes tonight.
+pub fn wary_after(stories: [Story], paper: Paper, lanes: Int, town: Town) -> Set<House> {
+  wary = wary_of(stories, paper)
+  Set.of(houses().filter(house => {
+    stories.any(story => story.paper == paper and story.will_burn(house, lanes, town, wary))
+  }))
 }
 
 // How many stories and corrections a household has had from a paper.
@@ -192,6 +200,8 @@ pub spec fn have_same_effect(a: [Story], b: [Story]) -> Bool {
   a.size == b.size and every i in 0..a.size {
     a[i].paper == b[i].paper
       and a[i].day == b[i].day
+      and a[i].claimed == b[i].claimed
+      and a[i].lanes_run == b[i].lanes_run
       and identical(a[i].sales, b[i].sales)
       and a[i].correction == b[i].correction
       and (a[i].correction is none or a[i].checker == b[i].checker)
@@ -204,6 +214,27 @@ pub proof fn same_trust(a: [Story], b: [Story], paper: Paper) {
   claim identical(wary_of(a, paper), wary_of(b, paper))
 
   filter_same(houses(), house => distrusts(a, house, paper), house => distrusts(b, house, paper))
+}
+
+pub proof fn same_trust_after(a: [Story], b: [Story], paper: Paper, lanes: Int, town: Town) {
+  require have_same_effect(a, b)
+  claim identical(wary_after(a, paper, lanes, town), wary_after(b, paper, lanes, town))
+
+  same_trust(a, b, paper)
+  wary = wary_of(a, paper)
+  prove every i in 0..a.size {
+    every house: House {
+      a[i].will_burn(house, lanes, town, wary) == b[i].will_burn(house, lanes, town, wary)
+    }
+  } by {
+    same_forecast(a[i], b[i], town, Wariness { day: a[i].day, today: wary, tomorrow: wary })
+  }
+
+  filter_same(
+    houses(),
+    house => a.any(story => story.paper == paper and story.will_burn(house, lanes, town, wary)),
+    house => b.any(story => story.paper == paper and story.will_burn(house, lanes, town, wary)),
+  )
 }
 
 proof fn same_goodwill(a: [Story], b: [Story], house: House, paper: Paper) {

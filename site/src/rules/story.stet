@@ -10,6 +10,10 @@ pub const correction_lanes_a_night = 2
 // A household bought the story from its neighbor `from`, this many `lanes` from the first doorstep.
 pub data Sale { house: House, from: House, lanes: Size }
 
+// The households that refuse a paper on this `day`, and those that will on the next. No story runs
+// for longer than that.
+pub data Wariness { day: Day, today: Set<House>, tomorrow: Set<House> }
+
 // Only the modules that package.stet lists may turn the card over. That it makes no difference to
 // the rivals is proved in secrecy.stet.
 pub type Story {
@@ -225,17 +229,29 @@ pub fn Story.has_burned(self, house: House) -> Bool {
   @sales.any(sale => sale.house == house and sale.lanes <= walked)
 }
 
-// The sales that the story will have made in the end, if nobody else turns wary.
-pub fn Story.forecast(self, town: Town, wary: Set<House>) -> List<Sale> {
+// The sales that the story will have made in the end.
+pub fn Story.forecast(self, town: Town, wary: Wariness) -> List<Sale> {
   // Only what's been sold and claimed goes into it, so it can't give away the card or heed a check.
   blank = Card { subject: 0, truth: 1 }
   var future = Story { ..self, card: blank, checker: none, correction: none }
-  while future.is_spreading() { future.spread(town, wary) }
+  while future.is_spreading() {
+    is_today = future.day + future.lanes_run / story_lanes_a_day <= wary.day
+    future.spread(town, if is_today { wary.today } else { wary.tomorrow })
+  }
+
   future.sales
 }
 
+// Whether this household will have been burned once the correction has walked this many more lanes
+// tonight. It may yet buy the story today, unless it's `wary` already.
+pub fn Story.will_burn(self, house: House, lanes: Int, town: Town, wary: Set<House>) -> Bool {
+  walked = @correction else return false
+  sales = @forecast(town, Wariness { day: @day, today: wary, tomorrow: wary })
+  sales.any(sale => sale.house == house and sale.lanes <= walked + lanes)
+}
+
 // Neither the card nor a check makes any difference to a forecast.
-pub proof fn same_forecast(a: Story, b: Story, town: Town, wary: Set<House>) {
+pub proof fn same_forecast(a: Story, b: Story, town: Town, wary: Wariness) {
   require a.paper == b.paper and a.day == b.day and a.claimed == b.claimed
   require identical(a.sales, b.sales) and a.lanes_run == b.lanes_run
   claim identical(a.forecast(town, wary), b.forecast(town, wary))

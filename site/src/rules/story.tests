@@ -54,5 +54,6 @@ test "a story that's true, or understated, is cleared" {
 test "a forecast is what then happens" (claimed: Level, doorstep: House, wary: List<House>) {
   story = Story(:bugle, 0, Card { subject: 0, truth: 1 }, claimed, doorstep)
   expected = told(1, claimed, doorstep: doorstep, wary: wary).sales
-  expect story.forecast(grid_town(), Set.of(wary)) == expected
+  always_wary = Wariness { day: 0, today: Set.of(wary), tomorrow: Set.of(wary) }
+  expect story.forecast(grid_town(), always_wary) == expected
 }

@@ -3,7 +3,7 @@
 import ./cards { Level, cards_worth }
 import ./game { Game, sunday }
 import ./paper { Paper }
-import ./standing { distrusts, times_cleared, times_exposed, wary_of }
+import ./standing { distrusts, times_cleared, times_exposed }
 import ./story { Story, correction_lanes_a_night }
 
 // What everyone can see about a face-down story.
@@ -36,14 +36,16 @@ pub fn dossier(game: Game, story: Story) -> Dossier {
       and not distrusts(game.stories, sale.house, story.paper)
   })
 
-  wary = wary_of(game.stories, story.paper)
+  wary = game.wariness(story.paper)
   sales = story.forecast(game.town, wary)
   Dossier {
     claimed: story.claimed,
     exposed: times_exposed(game.stories, story.paper),
     cleared: times_cleared(game.stories, story.paper),
     is_one_too_many: is_one_too_many(game.stories, story.paper, story.day, story.claimed),
-    reach: sales.count(sale => sale.lanes <= game.correction_range() and not wary.has(sale.house)),
+    reach: sales.count(
+      sale => sale.lanes <= game.correction_range() and not wary.today.has(sale.house)
+    ),
   }
 }
 
