@@ -1,5 +1,5 @@
 import test_tabs { css }
-import ../playing { click_and_watch, click_map, open_with_big_lie, place_of }
+import ../playing { click_and_watch, click_map, open_town, open_with_big_lie, place_of }
 
 test "pointing at a house says what it thinks of each paper" with test_tabs {
   tab = open_with_big_lie()
@@ -13,4 +13,11 @@ test "pointing at a house says what it thinks of each paper" with test_tabs {
   ]
   tab.hover("Next morning")
   expect tab.has_text(css(".caption"), "A roof shows")
+}
+
+test "the keyboard can ask what a house thinks" with test_tabs {
+  tab = open_town(7)
+  tab.press("shift+tab")
+  expect tab.texts(css(".caption"))
+    == ["Varga: undecided. Has had 0 from The Bugle, 0 from The Comet, 0 from The Lantern."]
 }
