@@ -6,7 +6,7 @@ import ../rules/town { House }
 import ../session
 
 pub view Caption(house: House?) {
-  <p class="caption">
+  <p class="caption" aria-live="polite">
     if house is some(pointed_at) {
       <Household house={pointed_at}/>
     } else {

@@ -11,6 +11,19 @@ canvas {
   height: 100%;
 }
 
+#town:focus-visible { outline: 4px solid var(--bugle); }
+#town:not(:focus-visible) + #map-keys { display: none; }
+
+#map-keys {
+  position: absolute;
+  top: 0;
+  margin: 0;
+  padding: 1px 8px;
+  background: var(--bugle);
+  color: white;
+  font-size: 0.85rem;
+}
+
 .can-pick { cursor: pointer; }
 
 /* On a phone, the map stays in view while the desk scrolls under it. */

@@ -3,7 +3,7 @@ import browser
 import ../draft
 import ../rules/point { Point }
 import ../rules/standing { Opinion }
-import ../rules/town { House, map_height, map_width }
+import ../rules/town { Heading, House, map_height, map_width }
 import ../session
 import ./caption { Caption }
 import ./ground { draw_ground }
@@ -18,7 +18,6 @@ var pointed_at: House? = none
 
 pub view TownMap() {
   <div class="map-and-caption">
-    // The desk has a list of doorsteps, for those who can't click on one.
     <div
       class="map"
       class.can-pick={if @pointed_at is some(house) { draft.can_start_at(house) } else { false }}
@@ -30,10 +29,16 @@ pub view TownMap() {
       <canvas id="ground" aria-hidden="true" on.mount={await paint_ground(element)}></canvas>
       <canvas
         id="town"
-        role="img"
+        role="application"
         aria-label="Map of {session.town.name}"
+        aria-describedby="map-keys"
+        tabindex="0"
+        on.focus={@pointed_at = current_house()}
+        on.blur={@pointed_at = none}
+        on.keydown={press(event)}
         on.mount={await paint_town(element)}
       ></canvas>
+      <p id="map-keys">"The arrow keys go from house to house, and Enter picks a doorstep."</p>
     </div>
     <Caption house={@pointed_at}/>
   </div>
@@ -42,6 +47,29 @@ pub view TownMap() {
 fn pick(event: PointerEvent) {
   @pointed_at = house_under(event)
   if @pointed_at is some(house) { draft.choose_doorstep(house) }
+}
+
+// The keyboard starts from today's doorstep, if there is one.
+fn current_house() -> House { @pointed_at else (draft.front_page?.doorstep else 0) }
+
+fn press(event: KeyEvent) {
+  // Some of these are the browser's own shortcuts, such as Back.
+  if event.alt or event.ctrl or event.meta { return }
+  match event.key {
+    "ArrowLeft" => step(:west)
+    "ArrowRight" => step(:east)
+    "ArrowUp" => step(:north)
+    "ArrowDown" => step(:south)
+    "Enter" => draft.choose_doorstep(current_house())
+    else => return
+  }
+
+  event.prevent_default()
+}
+
+fn step(heading: Heading) {
+  from = current_house()
+  @pointed_at = session.town.house_beyond(from, heading) else from
 }
 
 fn house_under(event: PointerEvent) -> House? {

@@ -1,3 +1,5 @@
+import ./town { Heading }
+
 test "a seed always gives the same town, and another seed a different one" {
   expect invent_town(7) == invent_town(7)
   expect invent_town(7) != invent_town(8)
@@ -29,4 +31,19 @@ test "houses have their own names, and room to be drawn and picked" {
   }
 
   expect town.house_near(Point { x: 0.0, y: 0.0 }) is none
+}
+
+test "following the headings leads from any house to any other" {
+  town = invent_town(each(0..10))
+  beyond = houses().map(house => Heading.all.map(heading => town.house_beyond(house, heading)))
+  for start in houses() {
+    var reached: List<House> = [start]
+    for visited in 0..house_count {
+      for next in beyond[reached[visited]] {
+        if next is some(house) and not reached.has(house) { reached.push(house) }
+      }
+
+      expect reached.size > visited + 1 or reached.size == house_count
+    }
+  }
 }

@@ -50,3 +50,24 @@ pub fn Town.house_near(self, point: Point) -> House? {
   nearest = try houses().min_by(house => @place(house).distance_to(point))
   if @place(nearest).distance_to(point) <= 48.0 { nearest } else { none }
 }
+
+pub table Heading | right: F64 | down: F64 {
+  west            | -1.0       | 0.0
+  east            | 1.0        | 0.0
+  north           | 0.0        | -1.0
+  south           | 0.0        | 1.0
+}
+
+// The next house that lies more this way than any other way. The distance is measured along and
+// then across, so that following the headings toward a house always gets there.
+pub fn Town.house_beyond(self, from: House, heading: Heading) -> House? {
+  start = @place(from)
+  steps = houses().filter_map(house => {
+    (right, down) = (@place(house).x - start.x, @place(house).y - start.y)
+    along = right * heading.right + down * heading.down
+    across = (right * heading.down - down * heading.right).abs()
+    if house != from and along >= across { (along + across, house) } else { none }
+  })
+
+  steps.min_by(step => step.0).map(step => step.1)
+}
