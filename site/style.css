@@ -55,7 +55,9 @@ dialog > header h2 { margin: 0; font-size: 1.6rem; font-weight: 700; }
   * { animation: none !important; transition: none !important; }
 }
 
-/* This keeps whatever has the focus out from under a phone's map. */
+/* These keep whatever has the focus out from under the desk's main button, and a phone's map. */
+html { scroll-padding-bottom: 60px; }
+
 @media (max-width: 560px) and (min-height: 600px) {
   html { scroll-padding-top: calc(62.5vw + 70px); }
 }
