@@ -102,3 +102,22 @@ test "an editor who hasn't the fee is told so" {
   expect tab.has_text(css(".desk"), "A check costs 10 coins, and you have 7.")
   expect tab.is_disabled("Check The Lantern’s Tuesday story")
 }
+
+test "a quiet night leaves the stories standing for now, but on Sunday for good" {
+  set_time_limit(120s)
+  tab = open_town(7)
+  var quiet_nights = List<Text>()
+  for stars in [3, 4, 3, 3, 5, 4] {
+    tab.click("Claim {stars} stars")
+    click_and_watch(tab, "Print it face down")
+    click_and_watch(tab, "Check nothing tonight")
+    quiet_nights += tab.texts(css(".pile > p", showing: "Nobody paid"))
+    click_and_watch(tab, "Next morning")
+  }
+
+  expect Set.of(quiet_nights)
+    == Set.of(["Nobody paid for a check. Today’s stories stand, for now."])
+  click_and_watch(tab, "Check nothing tonight")
+  expect tab.texts(css(".pile > p", showing: "Nobody paid"))
+    == ["Nobody paid for a check. The week’s unchecked stories stand for good."]
+}
