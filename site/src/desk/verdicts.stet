@@ -16,7 +16,14 @@ pub view Verdicts() {
   </DeskHeading>
   <div class="pile">
     if @tonight.is_empty() {
-      <p>"Nobody paid for a check. Today’s stories stand, for now."</p>
+      <p>
+        "Nobody paid for a check. "
+        if session.game.day == sunday {
+          "The week’s unchecked stories stand for good."
+        } else {
+          "Today’s stories stand, for now."
+        }
+      </p>
     }
     for position in @tonight { <Verdict printed={session.game.stories[position]}/> }
     for position, printed in session.game.stories key position {
