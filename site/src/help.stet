@@ -34,9 +34,10 @@ pub view Help(on.close) {
         "corrections, so a good check wins readers. A tie goes to the paper that it bought first."
       </Rule>
       <Rule title="How rivals think">
-        "They can’t see your cards. Their doubt grows with your claim and each time you’re exposed, "
-        "and falls each time you’re cleared. They weigh it against the readers that a correction "
-        "could still reach. Their tempers change from town to town."
+        "They can’t see your cards. Their doubt starts higher for a bigger claim, and for each time "
+        "you’ve been exposed, and lower for each time you’ve been cleared. It jumps if you have more "
+        "claims that big standing than your deck could back. They weigh it against the readers that "
+        "a correction could still reach. Their tempers change from town to town."
       </Rule>
       <Rule title="Count the cards">
         "Every editor’s deck has these same stars. If a paper claims five twice, it has lied."

@@ -40,6 +40,19 @@ test "the reach leaves out readers who are already lost" {
   expect dossier(game, game.stories[0]) == expected
 }
 
+// README.md puts this to the owner.
+test "the count of the cards is at a story's own size, so a bigger claim can be doubted less" {
+  var game = Game(grid_town(), 1)
+  for day in 1..=3 {
+    expect print_dullest(edit game, :bugle, 3)
+    advance_to(edit game, :printing, day)
+  }
+
+  card = game.hand(:bugle)[0]
+  doubts = cards.levels.map(level => dossier(game, Story(:bugle, 3, card, level, 0)).doubt())
+  expect doubts == [0, 20, 65, 30, 35]
+}
+
 // The trusting readers that a check tonight goes on to turn, if nobody prints or checks again.
 fn turned_by_check(game: Game, position: Size) -> Int {
   var future = copy game
