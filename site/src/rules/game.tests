@@ -60,6 +60,20 @@ test "a burned household refuses that paper's next story, but not a rival's" {
   expect game.stories[1..].map(story => story.has_reader(2)) == [false, true]
 }
 
+// README.md puts this to the owner.
+test "an honest story keeps its sales, but can miss readers when an older lie is checked" {
+  var game = Game(grid_town(), 1)
+  expect print_dullest(edit game, :bugle, 5, doorstep: 5)
+  advance_to(edit game, :printing, 1)
+  five = game.hand(:bugle).first_where(card => card.truth == 5) else panic("this deal has it")
+  expect game.print(:bugle, Edition { subject: five.subject, claimed: 5, doorstep: 0 })
+  advance_to(edit game, :checking, 1)
+  expect game.stories[1].takings == 10 and game.forecast(game.stories[1]).size == 21
+  expect game.check(:comet, 0)
+  advance_to(edit game, :over, sunday)
+  expect game.stories[1].takings == 18
+}
+
 test "a check needs the evening, a rival's unchecked story, and the fee" {
   var game = Game(grid_town(), 1)
   expect print_dullest(edit game, :bugle, 1) and print_dullest(edit game, :lantern, 1)
