@@ -8,8 +8,11 @@ limits site
   only site/src/desk/ may use site/src/rules/story.Story.truth
   only site/src/desk/ may use site/src/rules/story.Story.is_honest
   only site/src/draft, site/src/desk/composer, site/src/rules/rivals may use site/src/rules/game.Game.hand
+  only site/src/rules/game may use site/src/rules/cards.deal
 
-  // Only a move prints or checks a story, so a view can't try a check to see what it finds.
+  // Only a move prints or checks a story, and only the session makes moves. So a view can't try a
+  // check on a copy of the game, to see what it finds.
+  only site/src/session may use site/src/rules/moves.play, site/src/rules/moves.History.replay
   only site/src/rules/moves may use site/src/rules/game.Game.print, site/src/rules/game.Game.check
   only site/src/rules/game may use site/src/rules/story.Story.check
 
