@@ -90,6 +90,20 @@ pub fn Game.print(edit self, paper: Paper, edition: Edition) -> Bool {
     }
   }
 
+  // That card leaves the deck, so it can't be printed again.
+  spec deck = old @decks[Int(paper)]
+  claim if result {
+    any at, card in deck {
+      card.subject == edition.subject and @decks[Int(paper)] == deck[..at] + deck[at + 1..]
+    }
+  }
+
+  // A paper prints in the morning, and only once a day.
+  claim if result {
+    @phase == :printing
+      and every story in old @stories { story.paper != paper or story.day != @day }
+  }
+
   if @phase != :printing or distrusts(@stories, edition.doorstep, paper) { return false }
   if @stories.any(story => story.paper == paper and story.day == @day) { return false }
   position = @hand(paper).find_where(card => card.subject == edition.subject) else return false

@@ -39,6 +39,8 @@ pub fn play(edit game: Game, move: Move) -> Bool {
     take_turn(rival: :comet) called and take_turn(rival: :lantern) called
   }
 
+  // They do so before the day moves on, while they may still print or check.
+  claim before take_turn(now, _) { now.phase == old game.phase and now.day == old game.day }
   claim before Game.check(_, checker, position) {
     checker == player or last choose_check(paper: checker) returned some(position)
   }

@@ -115,6 +115,13 @@ pub fn favorite(stories: [Story], house: House) -> Paper? {
 }
 
 pub fn opinions(stories: [Story]) -> List<Opinion> {
+  // The map is drawn from these, so it shows the same loyalty and trust that are scored.
+  claim result.size == houses().size and every house: House {
+    result[house].favorite == favorite(stories, house) and every paper: Paper {
+      result[house].distrusted.has(paper) == distrusts(stories, house, paper)
+    }
+  }
+
   houses().map(house => Opinion {
     favorite: favorite(stories, house),
     distrusted: Paper.all.filter(paper => distrusts(stories, house, paper)),
@@ -156,6 +163,8 @@ pub fn standings(stories: [Story]) -> List<Standing> {
       and one.purse == purse(stories, one.paper)
       and one.loyal == houses().count(house => favorite(stories, house) == one.paper)
       and one.burned == houses().count(house => distrusts(stories, house, one.paper))
+      and one.exposed == times_exposed(stories, one.paper)
+      and one.cleared == times_cleared(stories, one.paper)
   }
 
   favorites = houses().map(house => favorite(stories, house))
