@@ -45,6 +45,7 @@ pub proof fn checks_ignore_the_cards(a: Game, b: Game, rival: Paper) {
   require games_look_alike(a, b)
   claim choose_check(a, rival) == choose_check(b, rival)
 
+  // A check in either game is made in the other, so one game can't be alone in having none.
   checks_too(a, b, rival)
   checks_too(b, a, rival)
 }
