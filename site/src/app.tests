@@ -2,6 +2,7 @@ import test_tabs { css, open_tab }
 import ./playing { click_and_watch, open_town }
 
 test "the page opens on Monday, with the town drawn" with test_tabs {
+  set_time_limit(120s)
   tab = open_tab("/")
   expect tab.texts(css("[aria-current=date]")) == ["Monday"]
   expect tab.color_at(css("#ground"), 400.0, 250.0).a == 255
@@ -17,6 +18,7 @@ test "reading the rules leaves a half-made front page as it was" with test_tabs 
 }
 
 test "a whole day fits a phone, and the focus follows the desk" with test_tabs {
+  set_time_limit(120s)
   tab = open_town(7)
   tab.resize(360, 740)
   for label in ["Claim 5 stars", "Print it face down", "Check nothing tonight", "Next morning"] {

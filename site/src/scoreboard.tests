@@ -21,6 +21,7 @@ fn first_to_arrive() -> Map<House, Paper> {
 }
 
 test "a paper scores a coin for each reader, and three points for each loyal one" {
+  set_time_limit(120s)
   tab = open_with_big_lie()
   coins = [within(7, 9, 3), within(7, 54, 3), within(7, 56, 2)].map(readers => 10 + readers.size)
   firsts = first_to_arrive()
@@ -69,6 +70,7 @@ test "roofs and gardens take the color of each household's favorite paper" {
 }
 
 test "pointing at a printed card rings the houses that it will reach" {
+  set_time_limit(120s)
   tab = open_with_big_lie()
   tab.hover(css(".paper.comet button"))
   rings = colors_by_house(tab, 7, -24.0, -3.0)

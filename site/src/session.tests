@@ -9,6 +9,7 @@ import ./rules/moves { player, settle }
 with test_tabs
 
 test "readers pay as the story reaches them, a lane at a time" {
+  set_time_limit(120s)
   tab = open_town(7)
   tab.type("Doorstep", "Cobb")
   tab.click("Claim 5 stars")

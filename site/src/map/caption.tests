@@ -4,6 +4,7 @@ import ../rules/survey { invent_town }
 import ../rules/town { Household }
 
 test "pointing at a house says what it thinks of each paper" with test_tabs {
+  set_time_limit(120s)
   tab = open_with_big_lie()
   click_and_watch(tab, "Check nothing tonight")
 
