@@ -58,6 +58,7 @@ fn may_replace_save() -> Bool {
     detail: "This browser saves one game. To go on with that one, open {link_to(kept.seed)}",
     accept: "Give it up",
     decline: "Keep it",
+    is_destructive: true,
   )
 }
 

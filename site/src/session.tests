@@ -91,6 +91,7 @@ test "printing in a friend's town doesn't silently replace the saved game" {
   tab = open_with_big_lie()
   tab.visit("/?town=8")
   tab.click("Print it face down")
+  expect tab.is_focused("Keep it")
   tab.visit("/")
   expect tab.is_visible("Old Prattle") and tab.is_visible("Do you believe them?")
 }
