@@ -40,7 +40,7 @@ test "the reach leaves out readers who are already lost" {
   expect dossier(game, game.stories[0]) == expected
 }
 
-// README.md puts this to the owner.
+// The owner has settled this, as README.md says.
 test "the count of the cards is at a story's own size, so a bigger claim can be doubted less" {
   var game = Game(grid_town(), 1)
   for day in 1..=3 {
