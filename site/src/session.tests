@@ -1,10 +1,11 @@
 import json
 import random
 import test_tabs { BrowserTab, css, open_blank_tab, open_tab, wait }
-import ./playing { click_and_watch, open_town, open_with_big_lie, within }
+import ./playing { click_and_watch, open_town, open_with_big_lie, play_days, play_week, within }
 import ./rules/fixtures { random_move }
 import ./rules/game { day_names }
 import ./rules/moves { player, settle }
+import ./rules/saves { thursday_in_4242 }
 
 with test_tabs
 
@@ -176,4 +177,20 @@ test "a damaged save, or a senseless address, gives a fresh game" {
   tab.store(:local, "game", each("nonsense", `{"seed":7,"moves":["sleep",{"check":99}]}`))
   tab.visit(each("/?town=pickle", "/?town=-9223372036854775808"))
   expect tab.texts(css(".score")) == ["10", "10", "10"]
+}
+
+test "a week played alone, or a save of it from before there were friends, ends the same" {
+  set_time_limit(120s)
+  tab = open_town(4242)
+  if each(true, false) {
+    play_days(tab, [4, 5, 3])
+  } else {
+    tab.store(:local, "game", thursday_in_4242)
+    tab.visit("/")
+  }
+
+  expect tab.texts(css("[aria-current=date], .desk h2")) == ["Thursday", "Make today’s front page"]
+  expect tab.texts(css(".score")) == ["183", "99", "173"]
+  play_week(tab, [4, 5, 5])
+  expect tab.is_visible("You win the town!") and tab.texts(css(".score")) == ["216", "155", "158"]
 }

@@ -1,0 +1,88 @@
+// A save has to open as it was left, and it doesn't hold the computers' moves. So these tests pin
+// down how saves replay. If one fails, people's saves would open differently: keep the old rules
+// for them, and don't record new answers.
+import codec
+import json
+import random { Rng }
+import sha256
+import ./game { Edition, Game }
+import ./headlines { headline }
+import ./moves { History, Move, play, player, settle }
+import ./paper { Paper }
+import ./standing { standings, wary_of }
+import ./town { houses }
+
+fn scores(game: Game) -> List<Int> { standings(game.stories).map(one => one.score()) }
+
+test "a save from before there were friends opens on the morning that it was left" {
+  week = json.decode<History>(thursday_in_4242).replay()
+  expect week.day == 3 and week.phase == :printing and scores(week) == [183, 99, 173]
+}
+
+pub const thursday_in_4242 = `{"seed":4242,"moves":[`
+  + `{"print":{"subject":12,"claimed":4,"doorstep":60}},"check_nothing","sleep",`
+  + `{"print":{"subject":10,"claimed":5,"doorstep":18}},"check_nothing","sleep",`
+  + `{"print":{"subject":8,"claimed":3,"doorstep":6}},"check_nothing","sleep"]}`
+
+// This isn't the fixtures' random_move, since a change to that mustn't change these weeks.
+fn recorded_move(game: Game, edit rng: Rng) -> Move {
+  if game.phase == :resting { return :sleep }
+  if game.phase == :checking {
+    position = rng.choice(game.checkable(player)) else return :check_nothing
+    return if rng.chance(0.4) { :check(position) } else { :check_nothing }
+  }
+
+  wary = wary_of(game.stories, player)
+  doorstep = rng.choice(houses().filter(house => not wary.has(house))) else return :print_nothing
+  subject = game.hand(player)[rng.below(3)].subject
+  :print(Edition { subject, claimed: rng.between(1, 5), doorstep })
+}
+
+fn describe_town(game: Game) -> Text {
+  homes = game.town.households.map(home => "{home.name} {json.encode(home.neighbors)}")
+  "{game.town.name}: {homes.join(" ")}"
+}
+
+// Where a week has got to: the time, the scores, the hands, and what has become of each story.
+fn describe(game: Game) -> Text {
+  var text = "{game.day} {game.phase == :printing} {json.encode(scores(game))}"
+  for paper in Paper.all {
+    for card in game.hand(paper) { text.add(" {headline(card.subject, card.truth)}") }
+  }
+
+  for story in game.stories {
+    text.add(" {story.paper.name} {story.subject()} {story.truth()} {story.claimed}")
+    text.add(" {json.encode(story.sales.map(sale => sale.house))}")
+    text.add(" {story.checker?.name else "unchecked"} {story.corrected().size}")
+  }
+
+  text
+}
+
+// A digest of 250 weeks, which covers each move as it's saved and the game that it leads to.
+fn digest_of_weeks(first_seed: Int) -> Text {
+  var record = ""
+  for seed in first_seed..first_seed + 250 {
+    var game = History { seed }.replay(), rng = random.new(seed)
+    record.add(describe_town(game))
+    while game.phase != :over {
+      move = recorded_move(game, edit rng)
+      expect play(edit game, move)
+      settle(edit game)
+      record.add("\n{json.encode(move)} {describe(game)}")
+    }
+  }
+
+  codec.hex(sha256.sha256(record)[..8])
+}
+
+test "weeks played alone replay as they did before there were friends" {
+  set_time_limit(120s)
+  (first_seed, digest) = each(
+    (0, "457cda05d52f39ac"),
+    (250, "04befcb062ea467e"),
+    (4200, "e8eaacc95b997ac1"),
+    (999750, "05ccf90c7b74bde3"),
+  )
+  expect digest_of_weeks(first_seed) == digest
+}
