@@ -1,7 +1,8 @@
 import random { Rng }
 import ./cards { Card, Level }
+import ./friends { Friends }
 import ./game { Day, Edition, Game, Phase }
-import ./moves { Move, player }
+import ./moves { Move }
 import ./paper { Paper }
 import ./point { Point }
 import ./standing { wary_of }
@@ -52,8 +53,17 @@ pub fn advance_to(edit game: Game, phase: Phase, day: Day) {
   while game.phase != phase or game.day != day { game.advance() }
 }
 
+// Every choice of players.
+pub const lineups: List<Friends> = [
+  Friends {},
+  Friends { comet: true },
+  Friends { lantern: true },
+  Friends { comet: true, lantern: true },
+]
+
 // A move that the player may make now. Of the evenings when a check is allowed, half have one.
 pub fn random_move(game: Game, edit rng: Rng) -> Move {
+  player = game.player()
   match game.phase {
     :printing => {
       wary = wary_of(game.stories, player)

@@ -2,6 +2,7 @@
 import json { Json }
 import random
 import ./cards { Card, Level, Subject }
+import ./friends { Friends }
 import ./paper { Paper }
 import ./standing {
   check_fee, coins_due, distrusts, favorite, have_same_effect, no_poorer, purse, same_loyalty,
@@ -31,13 +32,17 @@ pub type Game {
   decks: List<List<Card>>,
   pub readonly seed: Int,
   pub readonly town: Town,
+  pub readonly friends: Friends,
   pub readonly stories: List<Story> = [],
   pub readonly day: Day = 0,
   pub readonly phase: Phase = :printing,
+  // How many people have had their turn this morning or this evening.
+  pub readonly turns_taken: Size = 0,
   // The stories that have been checked today, by their positions in `stories`.
   pub readonly checked_today: List<Size> = [],
 }
   claim every position in @checked_today { position < @stories.size }
+  claim @turns_taken < @friends.people().size
   // No paper is ever in debt.
   claim every paper: Paper { coins_due(@stories, paper) >= 0 }
   claim every method { keeps_grudges(old @stories, @stories) }
@@ -67,9 +72,22 @@ pub spec fn keeps_sales(before: [Story], after: [Story]) -> Bool {
   }
 }
 
-pub fn Game.new(town: Town, seed: Int) -> Game {
+pub fn Game.new(town: Town, seed: Int, friends: Friends = Friends {}) -> Game {
   var rng = random.stream(seed, 1)
-  Game { decks: cards.deal(edit rng), seed, town }
+  Game { decks: cards.deal(edit rng), seed, town, friends }
+}
+
+// Whether it's morning or evening, when the papers take turns.
+pub fn Game.is_time_for_turns(self) -> Bool { @phase is :printing | :checking }
+
+// The person who is to print or check. At other times, it's the day's first person.
+pub fn Game.player(self) -> Paper { @friends.people_in_turn(@day)[@turns_taken] }
+
+// Returns false, and changes nothing, if no other person is waiting for a turn.
+pub fn Game.pass_to_next_person(edit self) -> Bool {
+  if not @is_time_for_turns() or @turns_taken + 1 == @friends.people().size { return false }
+  @turns_taken += 1
+  true
 }
 
 pub fn Game.hand(self, paper: Paper) -> List<Card> {
@@ -209,6 +227,7 @@ pub fn Game.advance(edit self) {
   claim if old @phase is :correcting(_) { has_chased(old @stories, @stories) }
   claim if not old @is_under_way() { identical(@stories, old @stories) }
 
+  @turns_taken = 0
   match @phase {
     :printing => @phase = :spreading(0)
     :spreading(lanes) => {

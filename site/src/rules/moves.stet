@@ -1,5 +1,7 @@
-// The player's moves, and the rivals' answers. A seed and a list of moves make a whole game.
+// People's moves, and the computers' answers. A seed, the players and a list of moves make a whole
+// game.
 import json { Json }
+import ./friends { Friends }
 import ./game { Edition, Game, keeps_grudges, keeps_sales }
 import ./paper { Paper }
 import ./rivals { choose_check, choose_edition }
@@ -7,15 +9,16 @@ import ./survey { invent_town }
 
 pub const player = Paper.bugle
 
+// A move doesn't name a paper. It's made for the person whose turn it is.
 pub type Move = print(Edition) | print_nothing | check(Size) | check_nothing | sleep
 pub Move is Json
 
-pub data History { seed: Int, moves: List<Move> = [] }
+pub data History { seed: Int, friends: Friends = Friends {}, moves: List<Move> = [] }
 pub History is Json
 
 // It skips any move that isn't allowed, so a saved game can't be edited to break the rules.
 pub fn History.replay(self) -> Game {
-  var game = Game(invent_town(@seed), @seed)
+  var game = Game(invent_town(@seed), @seed, friends: @friends)
   for move in @moves {
     if play(edit game, move) { settle(edit game) }
   }
@@ -23,9 +26,14 @@ pub fn History.replay(self) -> Game {
   game
 }
 
+// The same town with different players is a different game.
+pub fn History.starts_like(self, other: History) -> Bool {
+  @seed == other.seed and @friends == other.friends
+}
+
 // Whether this is the same week as `earlier`, at that point or a later one.
 pub fn History.goes_on_from(self, earlier: History) -> Bool {
-  @seed == earlier.seed and @moves[..min(earlier.moves.size, @moves.size)] == earlier.moves
+  @starts_like(earlier) and @moves[..min(earlier.moves.size, @moves.size)] == earlier.moves
 }
 
 // Returns false, and changes nothing, if the move isn't allowed now.
@@ -34,34 +42,31 @@ pub fn play(edit game: Game, move: Move) -> Bool {
   claim keeps_grudges(old game.stories, game.stories)
     and keeps_sales(old game.stories, game.stories)
 
-  // Both rivals answer each move, and nothing else is checked in their names.
-  claim if result {
-    take_turn(rival: :comet) called and take_turn(rival: :lantern) called
+  // The computers answer the last person's move, and nothing else is checked in their names.
+  claim if result and game.turns_taken == 0 {
+    (game.friends.comet or take_turn(rival: :comet) called)
+      and (game.friends.lantern or take_turn(rival: :lantern) called)
   }
 
   // They do so before the day moves on, while they may still print or check.
   claim before take_turn(now, _) { now.phase == old game.phase and now.day == old game.day }
   claim before Game.check(_, checker, position) {
-    checker == player or last choose_check(paper: checker) returned some(position)
+    checker == old game.player() or last choose_check(paper: checker) returned some(position)
   }
 
   is_made = match move {
-    :print(edition) => game.print(player, edition)
+    :print(edition) => game.print(game.player(), edition)
     :print_nothing => game.phase == :printing
-    :check(position) => game.check(player, position)
+    :check(position) => game.check(game.player(), position)
     :check_nothing => game.phase == :checking
     :sleep => game.phase == :resting
   }
 
   if not is_made { return false }
-  for rival in rivals_in_turn(game) { take_turn(edit game, rival) }
+  if game.pass_to_next_person() { return true }
+  for rival in game.friends.computers_in_turn(game.day) { take_turn(edit game, rival) }
   game.advance()
   true
-}
-
-// They swap each day, since whoever goes first gets the pick of the stories to check.
-fn rivals_in_turn(game: Game) -> List<Paper> {
-  if game.day % 2 == 0 { [:comet, :lantern] } else { [:lantern, :comet] }
 }
 
 fn take_turn(edit game: Game, rival: Paper) {

@@ -1,13 +1,13 @@
 import random
 import ./cards { Level }
-import ./fixtures { grid_town, random_move }
+import ./fixtures { grid_town, lineups, random_move }
 import ./standing { Opinion, burners, opinions, standings, wary_of, winners }
 import ./story { Story }
 import ./survey { invent_town }
 import ./town { House, Town, houses }
 
 fn print_card(edit game: Game, position: Int, claimed: Level, doorstep: House) {
-  subject = game.hand(player)[position].subject
+  subject = game.hand(game.player())[position].subject
   expect play(edit game, :print(Edition { subject, claimed, doorstep }))
   settle(edit game)
 }
@@ -38,11 +38,24 @@ test "rivals make the same checks whichever card is face down" {
   expect 0 < times_checked < 30
 }
 
+test "a person can't print a friend's card, or check a story of their own" {
+  var game = Game(grid_town(), 1, friends: Friends { comet: true })
+  theirs = Edition { subject: game.hand(:comet)[0].subject, claimed: 2, doorstep: 0 }
+  expect not play(edit game, :print(theirs))
+  print_card(edit game, 0, 2, 0)
+  expect game.stories.size == 1 and not play(edit game, :sleep)
+  expect play(edit game, :print(theirs))
+  settle(edit game)
+  expect not play(edit game, :check(0)) and play(edit game, :check_nothing)
+  expect not play(edit game, :check(1)) and play(edit game, :check(0))
+}
+
 fn reloaded(history: History) -> Game { json.decode<History>(json.encode(history)).replay() }
 
 test "after every move of a week, its save replays to the very same game" {
-  seed = each(0..12)
-  var game = Game(invent_town(seed), seed), history = History { seed }, rng = random.new(seed)
+  (seed, friends) = (each(0..12), lineups[each(0..4)])
+  var game = Game(invent_town(seed), seed, friends: friends), rng = random.new(seed)
+  var history = History { seed, friends }
   while game.phase != :over {
     move = random_move(game, edit rng)
     expect play(edit game, move)
@@ -51,7 +64,8 @@ test "after every move of a week, its save replays to the very same game" {
     expect reloaded(history) == game
   }
 
-  expect history.moves.size == 20
+  // Each person has six mornings and seven evenings, and there are seven nights.
+  expect history.moves.size == 13 * friends.people().size + 7
 }
 
 test "moves that aren't allowed can be slipped into a save, and change nothing" {
@@ -60,8 +74,9 @@ test "moves that aren't allowed can be slipped into a save, and change nothing" 
     junk.push(:print(Edition { subject, claimed: 5, doorstep: 9 }))
   }
 
-  seed = each(0..6)
-  var game = Game(invent_town(seed), seed), history = History { seed }, rng = random.new(seed)
+  (seed, friends) = (each(0..6), lineups[each(0..4)])
+  var game = Game(invent_town(seed), seed, friends: friends), rng = random.new(seed)
+  var history = History { seed, friends }
   loop {
     for move in junk {
       var trial = copy game
@@ -124,9 +139,9 @@ fn Model.gossip(edit self, town: Town) {
   }
 }
 
-fn Model.may_check(self, position: Int) -> Bool {
+fn Model.may_check(self, checker: Paper, position: Int) -> Bool {
   rumor = @rumors.get(position) else return false
-  rumor.paper != :bugle and rumor.checker is none and @coins[0] >= 10
+  rumor.paper != checker and rumor.checker is none and @coins[Int(checker)] >= 10
 }
 
 fn Model.check(edit self, position: Int, story: Story) {
@@ -199,33 +214,64 @@ fn expect_same_books(game: Game, model: Model) {
   expect burners(all) == if model.lost.is_empty() { [] } else { papers_with_most(burned) }
 }
 
-test "a week of random play keeps the same books as a plain model" {
-  seed = each(0..60)
-  var game = Game(invent_town(seed), seed), model = Model {}, rng = random.new(seed)
-  for _ in 0..7 {
-    if game.phase == :printing {
-      wary = wary_of(game.stories, player)
-      match rng.choice(houses().filter(house => not wary.has(house))) {
-        some(doorstep) => print_card(edit game, rng.below(3), rng.between(1, 5), doorstep)
-        none => _ = play(edit game, :print_nothing)
+// `movers` printed or checked on this person's turn. Any others are computers, who go once each,
+// and after the last person in the queue.
+fn expect_in_turn(movers: [Paper?], person: Paper, queue: [Paper]) {
+  others = movers.filter(mover => mover != person)
+  expect Set.of(movers).size == movers.size and movers[movers.size - others.size..] == others
+  expect others.is_empty() or queue.last() == person
+  expect queue.all(waiting => not others.has(waiting))
+}
+
+test "a week of random play keeps the same books and turns as a plain model" {
+  set_time_limit(120s)
+  (seed, friends) = (each(0..60), lineups[each(0..4)])
+  var game = Game(invent_town(seed), seed, friends: friends), rng = random.new(seed)
+  var model = Model {}, queue: List<Paper> = [:bugle]
+  if friends.comet { queue.push(:comet) }
+  if friends.lantern { queue.push(:lantern) }
+  for day in 0..7 {
+    for person in queue {
+      if day == 6 { break }
+      expect game.phase == :printing and game.player() == person
+      expect_same_books(game, model)
+      wary = wary_of(game.stories, person)
+      move: Move = match rng.choice(houses().filter(house => not wary.has(house))) {
+        some(doorstep) => {
+          subject = game.hand(person)[rng.below(3)].subject
+          :print(Edition { subject, claimed: rng.between(1, 5), doorstep })
+        }
+        none => :print_nothing
       }
+
+      expect play(edit game, move)
+      printed = game.stories[model.rumors.size..]
+      expect_in_turn(printed.map(story => some(story.paper)), person, queue)
+      for story in printed { model.print(story) }
     }
 
     settle(edit game)
-    for story in game.stories[model.rumors.size..] { model.print(story) }
     for _ in 0..3 { model.gossip(game.town) }
     expect_same_books(game, model)
 
-    suspect = rng.below(18)
-    expect play(edit game, :check(suspect)) == model.may_check(suspect)
-    if not model.may_check(suspect) { expect play(edit game, :check_nothing) }
-    for position in game.checked_today { model.check(position, game.stories[position]) }
-    expect_same_books(game, model)
+    for person in queue {
+      expect game.phase == :checking and game.player() == person
+      suspect = rng.below(18)
+      earlier = game.checked_today.size
+      expect play(edit game, :check(suspect)) == model.may_check(person, suspect)
+      if not model.may_check(person, suspect) { expect play(edit game, :check_nothing) }
+      checked = game.checked_today[earlier..]
+      expect_in_turn(checked.map(position => game.stories[position].checker), person, queue)
+      for position in checked { model.check(position, game.stories[position]) }
+      expect_same_books(game, model)
+    }
 
     settle(edit game)
     model.pass_night()
     expect_same_books(game, model)
     expect play(edit game, :sleep)
+    first = queue.remove(0)
+    queue.push(first)
   }
 
   expect game.phase == :over

@@ -5,9 +5,10 @@ import codec
 import json
 import random { Rng }
 import sha256
+import ./friends { Friends }
 import ./game { Edition, Game }
 import ./headlines { headline }
-import ./moves { History, Move, play, player, settle }
+import ./moves { History, Move, play, settle }
 import ./paper { Paper }
 import ./standing { standings, wary_of }
 import ./town { houses }
@@ -28,13 +29,13 @@ pub const thursday_in_4242 = `{"seed":4242,"moves":[`
 fn recorded_move(game: Game, edit rng: Rng) -> Move {
   if game.phase == :resting { return :sleep }
   if game.phase == :checking {
-    position = rng.choice(game.checkable(player)) else return :check_nothing
+    position = rng.choice(game.checkable(game.player())) else return :check_nothing
     return if rng.chance(0.4) { :check(position) } else { :check_nothing }
   }
 
-  wary = wary_of(game.stories, player)
+  wary = wary_of(game.stories, game.player())
   doorstep = rng.choice(houses().filter(house => not wary.has(house))) else return :print_nothing
-  subject = game.hand(player)[rng.below(3)].subject
+  subject = game.hand(game.player())[rng.below(3)].subject
   :print(Edition { subject, claimed: rng.between(1, 5), doorstep })
 }
 
@@ -60,10 +61,10 @@ fn describe(game: Game) -> Text {
 }
 
 // A digest of 250 weeks, which covers each move as it's saved and the game that it leads to.
-fn digest_of_weeks(first_seed: Int) -> Text {
+fn digest_of_weeks(first_seed: Int, friends: Friends) -> Text {
   var record = ""
   for seed in first_seed..first_seed + 250 {
-    var game = History { seed }.replay(), rng = random.new(seed)
+    var game = History { seed, friends }.replay(), rng = random.new(seed)
     record.add(describe_town(game))
     while game.phase != :over {
       move = recorded_move(game, edit rng)
@@ -84,5 +85,5 @@ test "weeks played alone replay as they did before there were friends" {
     (4200, "e8eaacc95b997ac1"),
     (999750, "05ccf90c7b74bde3"),
   )
-  expect digest_of_weeks(first_seed) == digest
+  expect digest_of_weeks(first_seed, Friends {}) == digest
 }

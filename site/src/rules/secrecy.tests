@@ -1,6 +1,6 @@
 import random
 import ./cards { levels }
-import ./fixtures { random_move }
+import ./fixtures { lineups, random_move }
 import ./game { with_unseen_cards }
 import ./moves { play, settle }
 import ./rivals { choose_edition }
@@ -8,11 +8,12 @@ import ./survey { invent_town }
 
 test "all week, a rival prints and checks the same whatever the unseen cards are" {
   set_time_limit(120s)
+  friends = lineups[each(0..3)]
   var bluffs = 0, checks = 0
   for seed in 0..20 {
-    var game = Game(invent_town(seed), seed), rng = random.new(seed)
+    var game = Game(invent_town(seed), seed, friends: friends), rng = random.new(seed)
     while game.phase != :over {
-      for rival in [Paper.comet, :lantern] {
+      for rival in friends.computers_in_turn(game.day) {
         worlds = levels.map(truth => with_unseen_cards(game, rival, truth))
         expect worlds[0] != worlds[4]
         if game.phase == :printing and choose_edition(game, rival) is some(edition) {

@@ -1,0 +1,32 @@
+// Which papers are edited by people, and the order in which everyone goes.
+import json { Json }
+import ./paper { Paper }
+
+// The Bugle is always a person. Each of the others is a friend, or else the computer.
+pub data Friends { comet: Bool = false, lantern: Bool = false }
+pub Friends is Json
+
+pub fn Friends.is_empty(self) -> Bool { not @comet and not @lantern }
+
+pub fn Friends.is_person(self, paper: Paper) -> Bool {
+  match paper {
+    :bugle => true
+    :comet => @comet
+    :lantern => @lantern
+  }
+}
+
+pub fn Friends.people(self) -> List<Paper> { Paper.all.filter(paper => @is_person(paper)) }
+
+// Each day, yesterday's first person goes last.
+pub fn Friends.people_in_turn(self, day: Size) -> List<Paper> {
+  people = @people()
+  first = day % people.size
+  people[first..] + people[..first]
+}
+
+// They swap each day, since whoever goes first gets the pick of the stories to check.
+pub fn Friends.computers_in_turn(self, day: Size) -> List<Paper> {
+  both: List<Paper> = if day % 2 == 0 { [:comet, :lantern] } else { [:lantern, :comet] }
+  both.filter(paper => not @is_person(paper))
+}
