@@ -5,9 +5,10 @@ limits site
   may connect to self
 
   // Who may look at a card. The rivals see only a hand, which a claim says is their own.
+  // A view gets a hand only from the draft, which gives none while it's covered.
   only site/src/desk/ may use site/src/rules/story.Story.truth
   only site/src/desk/ may use site/src/rules/story.Story.is_honest
-  only site/src/draft, site/src/desk/composer, site/src/rules/rivals may use site/src/rules/game.Game.hand
+  only site/src/draft, site/src/rules/rivals may use site/src/rules/game.Game.hand
   only site/src/rules/game may use site/src/rules/cards.deal
 
   // Only a move prints or checks a story, and only the session makes moves. So a view can't try a

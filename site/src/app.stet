@@ -65,7 +65,7 @@ view Masthead() {
 }
 
 fn share_town() {
-  link = session.link_to(session.game.seed)
+  link = session.link_to(session.game.seed, session.game.friends)
   if await Clipboard.write(link) {
     toasts.show("Link copied. It opens this town, with the same cards.")
   } else {
@@ -84,5 +84,5 @@ fn leave_town() {
     if not is_sure { return }
   }
 
-  session.start_new_town()
+  session.start_new_town(session.game.friends)
 }

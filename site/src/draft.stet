@@ -2,31 +2,37 @@
 // first card, told truthfully, from the doorstep where it would sell best.
 import ./rules/cards { Card, Level }
 import ./rules/game { Game }
-import ./rules/moves { player }
 import ./rules/story { Story }
 import ./rules/town { House, houses }
 import ./session
 
+var is_cover_lifted = false
 var chosen_card: Card? = none
 var chosen_claim: Level? = none
 var chosen_doorstep: House? = none
 
-live wary = session.game.wariness(player)
+// With friends, the hand and the draft are shown only once their owner has asked to see them.
+pub live is_covered = session.has_friends and not @is_cover_lifted
+pub live hand: List<Card> = if @is_covered { [] } else { session.game.hand(session.player) }
+
+live wary = session.game.wariness(session.player)
 pub live doorsteps = houses().filter(house => not @wary.today.has(house))
 
-// It's none unless it's time to print, and someone would still take the paper.
+// It's none unless it's time to print, the cover is off, and someone would still take the paper.
 pub live front_page = compose(session.game)
 
 fn compose(game: Game) -> Story? {
-  if game.phase != :printing { return none }
-  card = @chosen_card else try game.hand(player).first()
+  if game.phase != :printing or @is_covered { return none }
+  card = @chosen_card else try @hand.first()
   claimed = @chosen_claim else card.truth
   widest = try @doorsteps.max_by(house => {
-    Story(player, game.day, card, claimed, house).forecast(game.town, @wary).size
+    Story(game.player(), game.day, card, claimed, house).forecast(game.town, @wary).size
   })
 
-  Story(player, game.day, card, claimed, @chosen_doorstep else widest)
+  Story(game.player(), game.day, card, claimed, @chosen_doorstep else widest)
 }
+
+pub fn lift_cover() { @is_cover_lifted = true }
 
 // A new card starts out honest, so that nobody lies by accident.
 pub fn choose_card(card: Card) {
@@ -44,6 +50,7 @@ pub fn choose_doorstep(house: House) {
 }
 
 pub fn clear() {
+  @is_cover_lifted = false
   @chosen_card = none
   @chosen_claim = none
   @chosen_doorstep = none

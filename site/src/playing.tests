@@ -4,8 +4,15 @@ import ./rules/point { Point }
 import ./rules/survey { invent_town }
 import ./rules/town { House, map_width }
 
-pub fn open_town(seed: Int) -> BrowserTab {
-  tab = open_tab("/?town={seed}")
+pub fn open_town(seed: Int) -> BrowserTab { open_game("/?town={seed}") }
+
+// Town 7, where these papers are people too.
+pub fn open_with_friends(names: Str = "comet,lantern") -> BrowserTab {
+  open_game("/?town=7&friends={names}")
+}
+
+fn open_game(address: Str) -> BrowserTab {
+  tab = open_tab(address)
   tab.set_frame_rate(2)
   tab
 }
@@ -83,4 +90,44 @@ pub fn play_week(tab: BrowserTab, claims: [Int]) {
   play_days(tab, claims)
   click_and_watch(tab, "Check nothing tonight")
   click_and_watch(tab, "See the final map")
+}
+
+pub fn desk_heading(tab: BrowserTab) -> Text { tab.texts(css(".desk h2")).join(" ") }
+
+pub fn coins(tab: BrowserTab) -> List<Int> {
+  tab.texts(css(".paper li:first-child")).filter_map(text => text.cut(' ').0.to_int())
+}
+
+// Lifts the cover, and drafts the card at this place in the hand, counting from 1.
+pub fn draft_card(tab: BrowserTab, place: Int, stars: Int, doorstep: Str) {
+  tab.click("Show my cards")
+  tab.click(css(".hand button:nth-child({place})"))
+  tab.click("Claim {stars.with_noun("star", "stars")}")
+  tab.type("Doorstep", doorstep)
+}
+
+pub fn print_card(tab: BrowserTab, place: Int, stars: Int, doorstep: Str) {
+  draft_card(tab, place, stars, doorstep)
+  click_and_watch(tab, "Print it face down")
+}
+
+// With friends, the papers print the same three stories as in `open_with_big_lie`.
+pub fn open_evening_with_friends(names: Str = "comet,lantern") -> BrowserTab {
+  tab = open_with_friends(names: names)
+  print_card(tab, 1, 5, "Cobb")
+  if names.contains("comet") { print_card(tab, 3, 4, "Umber") }
+  if names.contains("lantern") { print_card(tab, 3, 2, "Varga") }
+  tab
+}
+
+// Holds a key down on a control for three seconds.
+pub fn hold(tab: BrowserTab, label: Str, key: Str) {
+  tab.focus(label)
+  tab.key_down(key)
+  for _ in 0..10 {
+    wait(300ms)
+    tab.key_repeat(key)
+  }
+
+  tab.key_up(key)
 }

@@ -5,6 +5,7 @@ import storage
 import widgets/dialog
 import ./draft
 import ./rules/couriers { Courier, couriers_between }
+import ./rules/friends { Friends }
 import ./rules/moves { History, Move, play }
 import ./rules/standing
 import ./sound
@@ -32,18 +33,27 @@ pub var game = @history.replay()
 pub var leg = Leg {}
 
 pub live town = @game.town
+pub live player = @game.player()
+pub live has_friends = not @game.friends.is_empty()
 pub live opinions = standing.opinions(@game.stories)
 pub live standings = standing.standings(@game.stories)
 
-// An address such as /?town=7 gives everyone the same town and the same cards. The saved game goes
-// on unless the address names a different town.
+// An address such as /?town=7&friends=comet gives everyone the same town, cards and players. The
+// saved game goes on unless the address names a different game.
 fn opening_history() -> History {
-  linked = (router.query("town") else "").to_int()
-  if @saved.found is some(kept) and (linked is none or linked == kept.seed) { return kept }
-  History { seed: linked else Random.below(town_count) }
+  linked = linked_game() else return @saved.found else History { seed: Random.below(town_count) }
+  if @saved.found is some(kept) and kept.starts_like(linked) { kept } else { linked }
 }
 
-pub fn link_to(seed: Int) -> Text { "{window.location.origin}/?town={seed}" }
+fn linked_game() -> History? {
+  seed = try (router.query("town") else "").to_int()
+  History { seed, friends: Friends.from_names(router.query("friends") else "") }
+}
+
+pub fn link_to(seed: Int, friends: Friends) -> Text {
+  players = if friends.is_empty() { "" } else { "&friends={friends.names()}" }
+  "{window.location.origin}/?town={seed}{players}"
+}
 
 // The browser saves one game. After a friend's link, or a move in another tab, that isn't the one
 // on this page, so the player is asked before it's lost.
@@ -53,9 +63,10 @@ fn may_replace_save() -> Bool {
   if @history.goes_on_from(kept) { return true }
   week = kept.replay()
   if not week.is_unfinished() { return true }
+  link = link_to(kept.seed, kept.friends)
   await dialog.confirm(
     "Give up your saved week in {week.town.name}?",
-    detail: "This browser saves one game. To go on with that one, open {link_to(kept.seed)}",
+    detail: "This browser saves one game. To go on with that one, open {link}",
     accept: "Give it up",
     decline: "Keep it",
     is_destructive: true,
@@ -70,18 +81,18 @@ pub fn save(next: History) -> Bool {
   true
 }
 
-pub action start(seed: Int) {
+pub action start(seed: Int, friends: Friends) {
   skip if running
 
-  if not await save(History { seed }) { return }
+  if not await save(History { seed, friends }) { return }
 
-  // If the address still named another town, a reload would go back there.
-  if seed != @game.seed { router.replace("/") }
+  // If the address still named another game, a reload would go back there.
+  if seed != @game.seed or friends != @game.friends { router.replace("/") }
   @game = @history.replay()
   move_on()
 }
 
-pub fn start_new_town() { start(Random.below(town_count)) }
+pub fn start_new_town(friends: Friends) { start(Random.below(town_count), friends) }
 
 pub action make(move: Move) {
   skip if running

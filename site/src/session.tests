@@ -1,7 +1,10 @@
 import json
 import random
 import test_tabs { BrowserTab, css, open_blank_tab, open_tab, wait }
-import ./playing { click_and_watch, open_town, open_with_big_lie, play_days, play_week, within }
+import ./playing {
+  click_and_watch, open_town, open_with_big_lie, play_days, play_week, within, coins, desk_heading,
+  open_with_friends, print_card,
+}
 import ./rules/fixtures { random_move }
 import ./rules/game { day_names }
 import ./rules/moves { player, settle }
@@ -193,4 +196,37 @@ test "a week played alone, or a save of it from before there were friends, ends 
   expect tab.texts(css(".score")) == ["183", "99", "173"]
   play_week(tab, [4, 5, 5])
   expect tab.is_visible("You win the town!") and tab.texts(css(".score")) == ["216", "155", "158"]
+}
+
+test "a week with friends is shared and reopened with its players" {
+  set_time_limit(120s)
+  tab = open_with_friends()
+  print_card(tab, 1, 5, "Cobb")
+  tab.click("Share")
+  expect (tab.copied() else "").ends_with("/?town=7&friends=comet,lantern")
+  for address in ["/", "/?friends=comet", "/?town=7&friends=lantern,goose,comet,comet"] {
+    tab.visit(address)
+    expect desk_heading(tab) == "Pass to The Comet" and coins(tab) == [11, 10, 10]
+  }
+}
+
+test "the same town with other players is another game, and the question leads back" {
+  set_time_limit(120s)
+  tab = open_with_friends()
+  print_card(tab, 1, 5, "Cobb")
+  is_alone = each(true, false)
+  tab.visit(if is_alone { "/?town=7" } else { "/?town=7&friends=comet" })
+  expect coins(tab) == [10, 10, 10] and tab.is_visible("Show my cards") != is_alone
+  if not is_alone { tab.click("Show my cards") }
+  tab.click("Print it face down")
+  question = tab.texts(css("dialog p")).join(" ")
+  click_and_watch(tab, "Keep it")
+  tab.visit("/{question.cut_last('/').1 else panic("the question has no address")}")
+  expect tab.address() == "/?town=7&friends=comet,lantern"
+  expect desk_heading(tab) == "Pass to The Comet" and coins(tab) == [11, 10, 10]
+}
+
+test "an address that names friends but no town starts a week alone" {
+  tab = open_tab(each("/?friends=comet", "/?town=pickle&friends=comet"))
+  expect desk_heading(tab) == "Make today’s front page"
 }

@@ -30,8 +30,8 @@ h3 { margin: 0 0 8px; font-size: 0.95rem; font-style: italic; font-weight: 400; 
 .hand button[aria-pressed="true"] {
   rotate: 0deg;
   translate: 0 -5px;
-  border-color: var(--bugle);
-  box-shadow: inset 0 0 0 3px var(--bugle), 0 7px 10px #0003;
+  border-color: var(--paper);
+  box-shadow: inset 0 0 0 3px var(--paper), 0 7px 10px #0003;
 }
 
 .hand :global(svg) { width: 34px; height: 34px; stroke-width: 1.3; }
@@ -66,8 +66,8 @@ h3 { margin: 0 0 8px; font-size: 0.95rem; font-style: italic; font-weight: 400; 
 }
 
 .nameplate {
-  border-bottom: 3px double var(--bugle);
-  color: var(--bugle);
+  border-bottom: 3px double var(--paper);
+  color: var(--paper-text);
   font-style: italic;
   font-weight: 700;
 }

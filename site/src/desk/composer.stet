@@ -4,7 +4,6 @@ import ../parts { DeskHeading, MoveButton, Stars }
 import ../rules/cards { levels }
 import ../rules/game { Edition }
 import ../rules/headlines { headline }
-import ../rules/moves { player }
 import ../rules/standing { check_fee }
 import ../rules/story { Story }
 import ../rules/suspicion { dossier }
@@ -15,8 +14,8 @@ pub view Composer() {
   <DeskHeading>"Make today’s front page"</DeskHeading>
   if session.game.day == 0 {
     <p class="advice">
-      "You edit the Bugle. Bigger claims sell more papers, but a rival may check them. "
-      "The top score on Sunday wins."
+      "You edit {session.player.mid_sentence}. Bigger claims sell more papers, but a rival may "
+      "check them. The top score on Sunday wins."
     </p>
   }
   if draft.front_page is some(page) {
@@ -28,7 +27,8 @@ pub view Composer() {
     <footer><MoveButton move={:print(edition)}>"Print it face down"</MoveButton></footer>
   } else {
     <p>
-      "Not one household in {session.town.name} will take the Bugle now. You can still check your rivals."
+      "Not one household in {session.town.name} will take {session.player.mid_sentence} now. "
+      "You can still check your rivals."
     </p>
     <footer><MoveButton move={:print_nothing}>"Leave the presses cold"</MoveButton></footer>
   }
@@ -37,8 +37,8 @@ pub view Composer() {
 view Hand(page: Story) {
   <div role="group" aria-label="Your hand">
     <h3>"1. Pick what really happened"</h3>
-    <div class="hand">
-      for card in session.game.hand(player) {
+    <div class="hand {page.paper.name}">
+      for card in draft.hand {
         <button
           class="plain"
           aria-pressed={card.subject == page.subject()}
@@ -69,8 +69,8 @@ view Claim(page: Story) {
         </button>
       }
     </div>
-    <div class="front-page">
-      <span class="nameplate">{player.title}</span>
+    <div class="front-page {page.paper.name}">
+      <span class="nameplate">{page.paper.title}</span>
       <strong class="loudness-{page.claimed}">{headline(page.subject(), page.claimed)}</strong>
     </div>
   </div>

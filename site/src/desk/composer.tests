@@ -2,6 +2,7 @@ import test_tabs { css }
 import ../playing {
   click_and_watch, click_map, colors_by_house, open_town, open_with_big_lie, place_of, within,
 }
+import ../rules/paper { Paper }
 import ../rules/point { Point }
 import ../rules/town { houses }
 
@@ -37,7 +38,7 @@ test "a click on a house moves the doorstep, and the map rings just the readers"
   click_map(tab, Point { x: 5.0, y: 5.0 })
   expect tab.value("Doorstep") == "3"
   rings = colors_by_house(tab, 7, -24.0, -3.0)
-  expect houses().filter(house => rings[house] == player.color) == within(7, 3, 2)
+  expect houses().filter(house => rings[house] == Paper.bugle.color) == within(7, 3, 2)
 }
 
 test "the readers promised leave out those whom last night's correction will get to first" {

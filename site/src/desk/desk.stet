@@ -1,7 +1,9 @@
 // The panel beside the map, which has whatever there is to do at this time of day.
+import ../draft
 import ../session
 import ./checking { Checking }
 import ./composer { Composer }
+import ./cover { Cover }
 import ./finale { Finale }
 import ./newsstand { Newsstand }
 import ./verdicts { Verdicts }
@@ -9,7 +11,7 @@ import ./verdicts { Verdicts }
 pub view Desk() {
   <section class="desk" aria-label="Your desk">
     match session.game.phase {
-      :printing => <Composer/>
+      :printing => if draft.is_covered { <Cover/> } else { <Composer/> }
       :spreading(_) => <Newsstand/>
       :checking => <Checking/>
       :correcting(_) | :resting => <Verdicts/>

@@ -22,8 +22,12 @@ pub view Finale() {
   </div>
   <button class="outlined" on.click={@is_archive_open = true}>"Turn over every card"</button>
   <footer>
-    <button class="outlined" on.click={session.start(session.game.seed)}>"Replay this town"</button>
-    <button class="primary" on.click={session.start_new_town()}>"Play a new town"</button>
+    <button class="outlined" on.click={session.start(session.game.seed, session.game.friends)}>
+      "Replay this town"
+    </button>
+    <button class="primary" on.click={session.start_new_town(session.game.friends)}>
+      "Play a new town"
+    </button>
   </footer>
   if @is_archive_open { <Archive on.close={@is_archive_open = false}/> }
 }

@@ -6,6 +6,14 @@ import ./paper { Paper }
 pub data Friends { comet: Bool = false, lantern: Bool = false }
 pub Friends is Json
 
+// Reads a list such as "comet,lantern", and ignores any other words in it.
+pub fn Friends.from_names(names: Str) -> Friends {
+  words = names.split(',').list().map(word => word.trim())
+  Friends { comet: words.has("comet"), lantern: words.has("lantern") }
+}
+
+pub fn Friends.names(self) -> Text { @people()[1..].map(paper => paper.name).join(",") }
+
 pub fn Friends.is_empty(self) -> Bool { not @comet and not @lantern }
 
 pub fn Friends.is_person(self, paper: Paper) -> Bool {

@@ -14,3 +14,11 @@ test order {
   Friends { comet: true, lantern: true }, 2 => "lantern bugle comet"
   Friends { comet: true, lantern: true }, 6 => "bugle comet lantern"
 }
+
+test "a list of friends reads back as it was written" (friends: Friends) {
+  expect Friends.from_names(friends.names()) == friends
+}
+
+expect Friends.from_names("lantern,goose,comet,comet").names() == "comet,lantern"
+expect Friends.from_names("bugle, lantern").names() == "lantern"
+expect Friends.from_names("comets,,lanternfish").is_empty()
