@@ -7,6 +7,7 @@ import ./draft
 import ./rules/couriers { Courier, couriers_between }
 import ./rules/friends { Friends }
 import ./rules/moves { History, Move, play }
+import ./rules/paper { Paper }
 import ./rules/standing
 import ./sound
 import ./spotlight
@@ -37,6 +38,9 @@ pub live player = @game.player()
 pub live has_friends = not @game.friends.is_empty()
 pub live opinions = standing.opinions(@game.stories)
 pub live standings = standing.standings(@game.stories)
+
+// Among friends nobody is "You", since they all read the same screen.
+pub fn is_you(paper: Paper) -> Bool { paper == :bugle and not @has_friends }
 
 // An address such as /?town=7&friends=comet gives everyone the same town, cards and players. The
 // saved game goes on unless the address names a different game.
@@ -100,16 +104,17 @@ pub action make(move: Move) {
   var next = copy @game
   if not play(edit next, move) { return }
   if not await save(History { ..@history, moves: @history.moves + [move] }) { return }
+  earlier_checks = @game.checked_today.size
   @game = next
   if move is :print(_) { sound.press() }
-  if move is :check(_) | :check_nothing { sound_verdicts() }
+  if move is :check(_) | :check_nothing { sound_verdicts(@game.checked_today[earlier_checks..]) }
   move_on()
 }
 
-fn sound_verdicts() {
-  if @game.checked_today.any(position => @game.stories[position].is_exposed()) {
+fn sound_verdicts(checked: [Size]) {
+  if checked.any(position => @game.stories[position].is_exposed()) {
     sound.exposed()
-  } else if not @game.checked_today.is_empty() {
+  } else if not checked.is_empty() {
     sound.cleared()
   }
 }

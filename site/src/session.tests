@@ -7,7 +7,7 @@ import ./playing {
 }
 import ./rules/fixtures { random_move }
 import ./rules/game { day_names }
-import ./rules/moves { player, settle }
+import ./rules/moves { settle }
 import ./rules/saves { thursday_in_4242 }
 
 with test_tabs
@@ -60,7 +60,7 @@ test "all week, the saved game opens just as it was played" {
 
   // The rules, run outside the browser, make the same week of that save.
   week = json.decode<History>(tab.stored(:local, "game") else "").replay()
-  expect week.phase == :over and week.stories.count(story => story.checker == player) == 2
+  expect week.phase == :over and week.stories.count(story => story.checker == Paper.bugle) == 2
   expect tab.texts(css(".score")) == standing.standings(week.stories).map(one => "{one.score()}")
 }
 

@@ -2,29 +2,40 @@
 import icons { Icon }
 import ../parts { DeskHeading, MoveButton }
 import ../rules/game { day_names }
-import ../rules/moves { player }
 import ../rules/standing { check_fee, purse }
 import ../rules/story { Story }
 import ../rules/suspicion { dossier }
 import ../session
 import ../spotlight
 import ./newsstand { Clipping }
+import ./verdicts { Verdict }
 
 pub view Checking() {
-  live coins = purse(session.game.stories, player)
+  live coins = purse(session.game.stories, session.player)
 
-  <DeskHeading>"Do you believe them?"</DeskHeading>
+  <DeskHeading>
+    if session.has_friends {
+      "{session.player.title}’s turn to check"
+    } else {
+      "Do you believe them?"
+    }
+  </DeskHeading>
   <p>
     if @coins < check_fee {
       "A check costs {check_fee} coins, and you have {@coins}."
+    } else if session.game.checkable(session.player).is_empty() {
+      "There’s nothing left to check."
     } else {
       "You may check one story, for {check_fee} coins. If it’s exaggerated, your correction chases it. "
       "If it’s honest, its paper keeps your fee."
     }
   </p>
   <div class="pile">
+    for position in session.game.checked_today {
+      <Verdict printed={session.game.stories[position]}/>
+    }
     for position, printed in reverse session.game.stories key position {
-      if printed.paper == player or printed.checker is not none { continue }
+      if printed.paper == session.player or printed.checker is not none { continue }
       <Suspect position={position} printed={printed}/>
     }
   </div>
@@ -51,7 +62,7 @@ view Suspect(position: Size, printed: Story) {
       <button
         class="small outlined"
         aria-label="Check {printed.paper.title}’s {day_names[printed.day]} story"
-        disabled={not session.game.can_check(player, position)}
+        disabled={not session.game.can_check(session.player, position)}
         on.focus={spotlight.point_at(position)}
         on.blur={spotlight.clear()}
         on.click={session.make(:check(position))}

@@ -1,7 +1,7 @@
-import test_tabs { css, wait }
+import test_tabs { BrowserTab, css, wait }
 import ../playing {
   click_and_watch, click_map, colors_by_house, open_town, open_with_big_lie, place_of, play_days,
-  within,
+  within, coins, desk_heading, hold, open_evening_with_friends,
 }
 import ../rules/paper { Paper }
 import ../rules/town { houses }
@@ -39,7 +39,7 @@ test "an exposed lie burns just the houses that its correction has reached" {
   ]
   expect tab.texts(css(".paper li:last-child")) == ["10 burned", "0 burned", "0 burned"]
   flames = colors_by_house(tab, 7, -15.5, 2.5)
-  expect houses().filter(house => flames[house] == player.color) == within(7, 9, 2)
+  expect houses().filter(house => flames[house] == Paper.bugle.color) == within(7, 9, 2)
 }
 
 test "the next morning, rivals doubt a liar more, and burned doorsteps are shut" {
@@ -120,4 +120,89 @@ test "a quiet night leaves the stories standing for now, but on Sunday for good"
   click_and_watch(tab, "Check nothing tonight")
   expect tab.texts(css(".pile > p", showing: "Nobody paid"))
     == ["Nobody paid for a check. The week’s unchecked stories stand for good."]
+}
+
+// The stories that the desk offers to check.
+fn suspects(tab: BrowserTab) -> List<Text> { tab.texts(css(".clipping:has(.evidence) .byline")) }
+
+test "friends check in turn, and each sees the verdicts so far" {
+  set_time_limit(120s)
+  tab = open_evening_with_friends()
+  expect desk_heading(tab) == "The Bugle’s turn to check" and not tab.is_visible("Show my cards")
+  expect suspects(tab) == ["The Lantern, Monday ★★", "The Comet, Monday ★★★★"]
+  tab.click("Check The Comet’s Monday story")
+  expect desk_heading(tab) == "The Comet’s turn to check" and coins(tab) == [19, 35, 23]
+  expect tab.texts(css(".clipping.comet p"))[1..]
+    == ["Cleared The Bugle checked it.", "The Comet keeps every reader, and the fee of 10 coins."]
+  expect suspects(tab) == ["The Lantern, Monday ★★", "The Bugle, Monday ★★★★★"]
+
+  // However long the Lantern takes, the correction waits at the doorstep.
+  click_and_watch(tab, "Check The Bugle’s Monday story")
+  expect desk_heading(tab) == "The Lantern’s turn to check" and coins(tab) == [19, 25, 23]
+  expect tab.has_text(css(".clipping.comet"), "Cleared The Bugle checked it.")
+  expect tab.texts(css(".clipping.bugle p"))[1..] == [
+    "Exposed The Comet checked it.",
+    "The Comet paid the fee of 10 coins.",
+    "The truth: Letter Arrives a Year Late",
+    "The correction has reached 1 of 19 readers.",
+  ]
+  expect tab.is_visible("There’s nothing left to check.") and suspects(tab).is_empty()
+  click_and_watch(tab, "Check nothing tonight")
+  tab.click("Next morning")
+  expect tab.texts(css(".score")) == ["22", "70", "41"]
+  expect tab.texts(css(".paper.bugle li"))[2] == "10 burned"
+
+  for order in [[Paper.comet, :lantern, :bugle], [Paper.lantern, :bugle, :comet]] {
+    pass_day(tab, order)
+  }
+}
+
+// Expects the people to go in this order, morning and evening.
+fn pass_day(tab: BrowserTab, order: [Paper]) {
+  for paper in order {
+    expect desk_heading(tab) == "Pass to {paper.title}"
+    tab.click("Show my cards")
+    click_and_watch(tab, "Print it face down")
+  }
+
+  for paper in order {
+    expect desk_heading(tab) == "{paper.title}’s turn to check"
+    click_and_watch(tab, "Check nothing tonight")
+  }
+
+  tab.click("Next morning")
+}
+
+test "a computer prints and checks after both people, with no cover" {
+  set_time_limit(120s)
+  tab = open_evening_with_friends(names: "comet")
+  expect tab.name_of(css(".paper.lantern button"))
+    == "Monday: “Hen Lays Double Yolk”, 13 readers, not checked"
+  click_and_watch(tab, "Check nothing tonight")
+  expect desk_heading(tab) == "The Comet’s turn to check" and coins(tab) == [29, 25, 23]
+  click_and_watch(tab, "Check nothing tonight")
+  expect tab.has_text(css(".clipping.bugle"), "Exposed The Lantern checked it.")
+  expect coins(tab) == [29, 25, 13]
+  tab.click("Next morning")
+  pass_day(tab, [:comet, :bugle])
+  expect desk_heading(tab) == "Pass to The Bugle"
+}
+
+test "a double click or a held key doesn't take the next person's turn to check" {
+  set_time_limit(120s)
+  tab = open_evening_with_friends()
+  label = each("Check nothing tonight", "Check The Lantern’s Monday story")
+  if each(true, false) {
+    tab.double_click(label)
+  } else {
+    hold(tab, label, "enter")
+    expect tab.is_focused(css(".desk h2"))
+  }
+
+  wait(1s)
+  expect desk_heading(tab) == "The Comet’s turn to check"
+  click_and_watch(tab, "Check nothing tonight")
+  click_and_watch(tab, "Check nothing tonight")
+  tab.double_click("Next morning")
+  expect desk_heading(tab) == "Pass to The Comet"
 }

@@ -1,7 +1,6 @@
 // The desk at the end of the week.
 import ../parts { DeskHeading }
 import ../rules/headlines { headline }
-import ../rules/moves { player }
 import ../rules/paper { titles }
 import ../rules/rivals { temper }
 import ../rules/standing { Standing, burners, winners }
@@ -39,7 +38,7 @@ view Outcome() {
   <div class="outcome">
     <p class="kicker">"Final edition"</p>
     <DeskHeading>
-      if won == [player] {
+      if won is [winner] and session.is_you(winner) {
         "You win the town!"
       } else {
         "{titles(won)} {if won.size == 1 { "wins" } else { "share" }} the town"
@@ -60,7 +59,7 @@ view Outcome() {
 view Character(one: Standing) {
   own = session.game.stories.filter(printed => printed.paper == one.paper)
   lies = own.count(printed => not printed.is_honest())
-  who = if one.paper == player {
+  who = if session.is_you(one.paper) {
     "You"
   } else {
     "{one.paper.editor}, {temper(session.game.seed, one.paper).label},"

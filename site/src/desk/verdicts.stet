@@ -2,7 +2,6 @@
 import ../parts { DeskHeading, MoveButton }
 import ../rules/game { day_names, sunday }
 import ../rules/headlines { headline }
-import ../rules/moves { player }
 import ../rules/standing { check_fee }
 import ../rules/story { Story }
 import ../session
@@ -42,13 +41,14 @@ pub view Verdicts() {
   }
 }
 
-view Verdict(printed: Story) {
+pub view Verdict(printed: Story) {
   checker = printed.checker else return
-  who = if checker == player { "You" } else { checker.title }
+  who = if session.is_you(checker) { "You" } else { checker.title }
 
   <Clipping printed={printed}>
     if printed.is_exposed() {
       <p class="finding"><span class="stamp false">"Exposed"</span> " {who} checked it."</p>
+      if session.has_friends { <p>"{checker.title} paid the fee of {check_fee} coins."</p> }
       <p>"The truth: " <i>{headline(printed.subject(), printed.truth())}</i></p>
       <p class="false">{how_far(printed)}</p>
     } else {

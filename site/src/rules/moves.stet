@@ -7,8 +7,6 @@ import ./paper { Paper }
 import ./rivals { choose_check, choose_edition }
 import ./survey { invent_town }
 
-pub const player = Paper.bugle
-
 // A move doesn't name a paper. It's made for the person whose turn it is.
 pub type Move = print(Edition) | print_nothing | check(Size) | check_nothing | sleep
 pub Move is Json

@@ -1,6 +1,6 @@
 import random
 import ./fixtures { advance_to, grid_town, print_dullest, random_move }
-import ./moves { play, player, settle }
+import ./moves { play, settle }
 import ./survey { invent_town }
 
 const plain = Dossier { claimed: 4, exposed: 0, cleared: 0, is_one_too_many: false, reach: 30 }
@@ -56,7 +56,7 @@ test "the count of the cards is at a story's own size, so a bigger claim can be 
 // The trusting readers that a check tonight goes on to turn, if nobody prints or checks again.
 fn turned_by_check(game: Game, position: Size) -> Int {
   var future = copy game
-  expect future.check(player, position)
+  expect future.check(Paper.bugle, position)
   advance_to(edit future, :over, sunday)
   lie = future.stories[position]
   lie.corrected().count(sale => not distrusts(game.stories, sale.house, lie.paper))
@@ -67,7 +67,7 @@ test "the reach is what a correction then turns" {
   for seed in 0..60 {
     var game = Game(invent_town(seed), seed), rng = random.new(seed)
     while game.phase != :over {
-      for position in game.checkable(player) {
+      for position in game.checkable(Paper.bugle) {
         lie = game.stories[position]
         if lie.is_honest() { continue }
         seen = dossier(game, lie)
