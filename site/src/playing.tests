@@ -1,5 +1,5 @@
 // Steps that the page tests share.
-import test_tabs { BrowserTab, css, open_tab, wait }
+import test_tabs { BrowserTab, css, open_blank_tab, open_tab, wait }
 import ./rules/point { Point }
 import ./rules/survey { invent_town }
 import ./rules/town { House, map_width }
@@ -9,6 +9,14 @@ pub fn open_town(seed: Int) -> BrowserTab { open_game("/?town={seed}") }
 // Town 7, where these papers are people too.
 pub fn open_with_friends(names: Str = "comet,lantern") -> BrowserTab {
   open_game("/?town=7&friends={names}")
+}
+
+pub fn open_save(saved: Str) -> BrowserTab {
+  tab = open_blank_tab()
+  tab.store(:local, "game", saved)
+  tab.visit("/")
+  tab.set_frame_rate(2)
+  tab
 }
 
 fn open_game(address: Str) -> BrowserTab {

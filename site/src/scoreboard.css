@@ -27,6 +27,9 @@ h2 small {
   font-weight: 400;
 }
 
+.has-turn { outline: 2px solid var(--paper); }
+.turn { padding: 0 6px; background: var(--paper-text); color: white; font-style: normal; }
+
 .score { font-size: 2rem; font-weight: 700; line-height: 1; }
 
 ul {

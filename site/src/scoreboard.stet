@@ -2,6 +2,7 @@
 import icons { Icon }
 import ./rules/game { day_names, sunday }
 import ./rules/headlines { headline }
+import ./rules/paper { Paper }
 import ./rules/standing { Standing, points_per_household }
 import ./rules/story { Story }
 import ./session
@@ -14,9 +15,17 @@ pub view Scoreboard() {
 }
 
 view PaperPanel(one: Standing) {
-  <section class="paper {one.paper.name}" aria-label={one.paper.title}>
+  has_turn =
+    session.has_friends and session.game.is_time_for_turns() and session.player == one.paper
+
+  <section class="paper {one.paper.name}" class.has-turn={has_turn} aria-label={one.paper.title}>
     <header>
-      <h2>{one.paper.title} " " <small>{one.paper.editor}</small></h2>
+      <h2>
+        {one.paper.title} " "
+        <small>
+          {editor_of(one.paper)} if has_turn { " " <b class="turn">"Their turn"</b> }
+        </small>
+      </h2>
       <strong class="score">"{one.score()}"</strong>
     </header>
     <ul>
@@ -43,6 +52,11 @@ view PaperPanel(one: Standing) {
       }
     </div>
   </section>
+}
+
+fn editor_of(paper: Paper) -> Text {
+  if not session.has_friends { return paper.editor }
+  if session.game.friends.is_person(paper) { "A person" } else { "{paper.editor}, computer" }
 }
 
 // A card lies face down under its claim until a check turns it over.

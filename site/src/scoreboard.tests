@@ -1,5 +1,8 @@
-import test_tabs { css }
-import ./playing { colors_by_house, open_with_big_lie, within }
+import test_tabs { css, wait }
+import ./playing {
+  click_and_watch, colors_by_house, open_town, open_with_big_lie, open_with_friends, print_card,
+  within,
+}
 import ./rules/paper { Paper }
 import ./rules/town { House, houses }
 
@@ -75,4 +78,25 @@ test "pointing at a printed card rings the houses that it will reach" {
   tab.hover(css(".paper.comet button"))
   rings = colors_by_house(tab, 7, -24.0, -3.0)
   expect houses().filter(house => rings[house] == Paper.comet.color) == within(7, 54, 4)
+}
+
+test "with friends, the scoreboard says who's a person, and whose turn it is" {
+  set_time_limit(120s)
+  editors = css(".paper h2 small")
+  expect open_town(7).texts(editors) == ["You", "Vesper Crake", "Ambrose Pell"]
+
+  tab = open_with_friends(names: "lantern")
+  expect tab.texts(editors) == ["A person Their turn", "Vesper Crake, computer", "A person"]
+  print_card(tab, 1, 5, "Cobb")
+  expect tab.texts(editors) == ["A person", "Vesper Crake, computer", "A person Their turn"]
+  tab.click("Show my cards")
+  tab.click("Print it face down")
+  expect not tab.is_visible("Their turn")
+  wait(4s)
+  for paper in [Paper.bugle, :lantern] {
+    expect tab.texts(css(".has-turn h2")) == ["{paper.title} A person Their turn"]
+    click_and_watch(tab, "Check nothing tonight")
+  }
+
+  expect not tab.is_visible("Their turn")
 }

@@ -1,13 +1,11 @@
 import json
-import random
 import test_tabs { BrowserTab, css, open_blank_tab, open_tab, wait }
 import ./playing {
   click_and_watch, open_town, open_with_big_lie, play_days, play_week, within, coins, desk_heading,
   open_with_friends, print_card,
 }
-import ./rules/fixtures { random_move }
+import ./rules/fixtures { save_after }
 import ./rules/game { day_names }
-import ./rules/moves { settle }
 import ./rules/saves { thursday_in_4242 }
 
 with test_tabs
@@ -98,20 +96,6 @@ test "printing in a friend's town doesn't silently replace the saved game" {
   expect tab.is_focused("Keep it")
   tab.visit("/")
   expect tab.is_visible("Old Prattle") and tab.is_visible("Do you believe them?")
-}
-
-// The first moves of a week of random play, as they're saved. The whole week has 20.
-fn save_after(moves: Int, seed: Int) -> Text {
-  var kept = History { seed }, rng = random.new(seed)
-  var week = kept.replay()
-  for _ in 0..moves {
-    move = random_move(week, edit rng)
-    expect play(edit week, move)
-    settle(edit week)
-    kept.moves.push(move)
-  }
-
-  json.encode(kept)
 }
 
 // Opens town 7 after this many moves. Another tab then saves `other`.

@@ -53,7 +53,8 @@ view Suspect(position: Size, printed: Story) {
     <div class="evidence">
       <p>
         <b>"{@seen.doubt()}%"</b>
-        " doubt. A correction could reach "
+        if session.has_friends { " doubt, as a rule of thumb. " } else { " doubt. " }
+        "A correction could reach "
         <b>{@seen.reach.with_noun("reader", "readers")}</b> "."
         if @seen.is_one_too_many {
           <span class="false">" More big claims than big cards!"</span>

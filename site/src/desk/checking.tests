@@ -130,6 +130,8 @@ test "friends check in turn, and each sees the verdicts so far" {
   tab = open_evening_with_friends()
   expect desk_heading(tab) == "The Bugle’s turn to check" and not tab.is_visible("Show my cards")
   expect suspects(tab) == ["The Lantern, Monday ★★", "The Comet, Monday ★★★★"]
+  expect tab.texts(css(".evidence p"))[0]
+    == "20% doubt, as a rule of thumb. A correction could reach 13 readers."
   tab.click("Check The Comet’s Monday story")
   expect desk_heading(tab) == "The Comet’s turn to check" and coins(tab) == [19, 35, 23]
   expect tab.texts(css(".clipping.comet p"))[1..]

@@ -103,7 +103,7 @@ h3 { margin: 0 0 8px; font-size: 0.95rem; font-style: italic; font-weight: 400; 
 }
 
 .figures div { flex: 1; }
-.figures dt { color: var(--faded-ink); font-size: 0.82rem; }
+.figures dt { color: var(--faded-ink); font-size: 0.82rem; white-space: nowrap; }
 .figures dd { margin: 0; font-size: 1.6rem; font-weight: 700; line-height: 1.1; }
 
 .advice { font-size: 0.92rem; line-height: 1.3; }

@@ -92,7 +92,14 @@ view Outlook(page: Story) {
 
   <dl class="figures">
     <div><dt>"Readers"</dt><dd>"{session.game.forecast(page).size}"</dd></div>
-    <div><dt>"Rivals’ doubt"</dt><dd>"{@seen.doubt()}%"</dd></div>
+    if session.game.friends.has_computer() {
+      <div>
+        <dt>
+          if session.has_friends { "Doubt (rule of thumb)" } else { "Rivals’ doubt" }
+        </dt>
+        <dd>"{@seen.doubt()}%"</dd>
+      </div>
+    }
     <div><dt>"At risk"</dt><dd>"{if page.is_honest() { 0 } else { @seen.reach }}"</dd></div>
   </dl>
   <p class="advice">

@@ -1,6 +1,7 @@
 import test_tabs { css }
 import ../playing {
   click_and_watch, click_map, colors_by_house, open_town, open_with_big_lie, place_of, within,
+  open_with_friends,
 }
 import ../rules/paper { Paper }
 import ../rules/point { Point }
@@ -63,4 +64,15 @@ test "the readers promised leave out those whom last night's correction will get
 
   expect tab.name_of(css(".paper.bugle button:nth-child(2)")).contains(", 10 readers,")
   expect promised == "10"
+}
+
+test "with friends, a draft shows doubt only if a computer is playing, as a rule of thumb" {
+  (names, figures) = each(
+    ("comet", "Readers 13 Doubt (rule of thumb) 20% At risk 0"),
+    ("lantern", "Readers 13 Doubt (rule of thumb) 20% At risk 0"),
+    ("comet,lantern", "Readers 13 At risk 0"),
+  )
+  tab = open_with_friends(names: names)
+  tab.click("Show my cards")
+  expect tab.texts(css(".figures")) == [figures]
 }

@@ -9,7 +9,7 @@ import ./newsstand { Newsstand }
 import ./verdicts { Verdicts }
 
 pub view Desk() {
-  <section class="desk" aria-label="Your desk">
+  <section class="desk" aria-label={if session.has_friends { "The desk" } else { "Your desk" }}>
     match session.game.phase {
       :printing => if draft.is_covered { <Cover/> } else { <Composer/> }
       :spreading(_) => <Newsstand/>

@@ -61,6 +61,8 @@ view Character(one: Standing) {
   lies = own.count(printed => not printed.is_honest())
   who = if session.is_you(one.paper) {
     "You"
+  } else if session.game.friends.is_person(one.paper) {
+    one.paper.title
   } else {
     "{one.paper.editor}, {temper(session.game.seed, one.paper).label},"
   }

@@ -1,5 +1,10 @@
 import test_tabs { css }
-import ../playing { click_and_watch, color_on_map, open_town, play_days, play_week }
+import ../playing {
+  click_and_watch, color_on_map, open_town, play_days, play_week, desk_heading, open_with_friends,
+  print_card, open_save,
+}
+import ../rules/fixtures { save_after }
+import ../rules/friends { Friends }
 import ../rules/paper { Paper }
 import ../rules/point { Point }
 
@@ -63,4 +68,52 @@ test "a paper that has burned the whole town can still finish the week" {
 
   play_week(tab, [])
   expect tab.texts(css(".burner")) == ["The Bugle burned it, losing 64 of 64 households."]
+}
+
+test "three friends finish a week, and the final edition names their papers" {
+  set_time_limit(5m)
+  tab = open_with_friends()
+  doorsteps = ["Cobb", "Fenn", "Varga"]
+  for day in 0..6 {
+    for turn in 0..3 { print_card(tab, 1, 3, doorsteps[(day + turn) % 3]) }
+    for _ in 0..3 { click_and_watch(tab, "Check nothing tonight") }
+    click_and_watch(tab, "Next morning")
+  }
+
+  for paper in Paper.all {
+    expect desk_heading(tab) == "{paper.title}’s turn to check"
+    click_and_watch(
+      tab,
+      if paper == :comet { "Check The Bugle’s Monday story" } else { "Check nothing tonight" },
+    )
+  }
+
+  click_and_watch(tab, "See the final map")
+  expect tab.texts(css(".score")) == ["127", "138", "196"]
+  expect tab.texts(css(".outcome h2, .burner"))
+    == ["The Lantern wins the town", "The Bugle burned it, losing 10 of 64 households."]
+  expect tab.texts(css(".ranking li")) == [
+    "The Lantern, 196 points The Lantern exaggerated 4 of 6 stories and got away with 4.",
+    "The Comet, 138 points The Comet exaggerated 4 of 6 stories and got away with 4.",
+    "The Bugle, 127 points The Bugle exaggerated 3 of 6 stories and got away with 2.",
+  ]
+  expect not tab.screen().words().list().has("You")
+  tab.click("Replay this town")
+  expect tab.texts(css(".dateline strong, [aria-current=date], .desk h2"))
+    == ["Old Prattle", "Monday", "Pass to The Bugle"]
+}
+
+test "a Bugle that beats a friend is named, and only the computer has a temper" {
+  set_time_limit(120s)
+  tab = open_save(save_after(33, 6, friends: Friends { lantern: true }))
+  expect desk_heading(tab) == "The Bugle wins the town"
+  expect tab.has_text(css(".ranking .bugle"), "The Bugle exaggerated")
+  expect tab.has_text(
+    css(".ranking .comet"),
+    "Vesper Crake, {temper(6, :comet).label}, exaggerated",
+  )
+  expect tab.has_text(css(".ranking .lantern"), "The Lantern exaggerated")
+  tab.click("Play a new town")
+  expect desk_heading(tab) == "Pass to The Bugle"
+  expect tab.texts(css(".paper h2 small"))[1..] == ["Vesper Crake, computer", "A person"]
 }

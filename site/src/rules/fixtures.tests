@@ -1,8 +1,9 @@
+import json
 import random { Rng }
 import ./cards { Card, Level }
 import ./friends { Friends }
 import ./game { Day, Edition, Game, Phase }
-import ./moves { Move }
+import ./moves { History, Move, play, settle }
 import ./paper { Paper }
 import ./point { Point }
 import ./standing { wary_of }
@@ -78,4 +79,19 @@ pub fn random_move(game: Game, edit rng: Rng) -> Move {
     }
     else => :sleep
   }
+}
+
+// The first moves of a week of random play, as they're saved. A whole week has 7, and 13 more for
+// each person.
+pub fn save_after(moves: Int, seed: Int, friends: Friends = Friends {}) -> Text {
+  var kept = History { seed, friends }, rng = random.new(seed)
+  var week = kept.replay()
+  for _ in 0..moves {
+    move = random_move(week, edit rng)
+    expect play(edit week, move)
+    settle(edit week)
+    kept.moves.push(move)
+  }
+
+  json.encode(kept)
 }

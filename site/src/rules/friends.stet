@@ -16,6 +16,8 @@ pub fn Friends.names(self) -> Text { @people()[1..].map(paper => paper.name).joi
 
 pub fn Friends.is_empty(self) -> Bool { not @comet and not @lantern }
 
+pub fn Friends.has_computer(self) -> Bool { not @comet or not @lantern }
+
 pub fn Friends.is_person(self, paper: Paper) -> Bool {
   match paper {
     :bugle => true
