@@ -55,6 +55,11 @@ main {
   li:not([aria-current="date"]) { display: none; }
 }
 
+/* Without their icons, the tools fit on one line of a phone. */
+@media (max-width: 460px) {
+  .tools button:not(.icon) :global(svg) { display: none; }
+}
+
 @media (min-width: 901px) and (max-height: 780px) {
   h1 { font-size: 1.7rem; }
   header { margin-bottom: 10px; }

@@ -5,6 +5,8 @@ import widgets/tooltips
 import ./desk/desk { Desk }
 import ./help { Help }
 import ./map/town_map { TownMap }
+import ./players { Players }
+import ./rules/friends { Friends }
 import ./rules/game { day_names }
 import ./scoreboard { Scoreboard }
 import ./session
@@ -29,6 +31,7 @@ view Page() {
 
 view Masthead() {
   var is_help_open = false
+  var is_choosing_players = false
 
   <header>
     <h1>"The Correction " <em>"Comes Later"</em></h1>
@@ -39,7 +42,10 @@ view Masthead() {
       <button class="ghost small" on.click={await share_town()}>
         <Icon name={icons.link}/>"Share"
       </button>
-      <button class="ghost small" on.click={await leave_town()}>
+      <button class="ghost small" on.click={@is_choosing_players = true}>
+        <Icon name={icons.users}/>"Players"
+      </button>
+      <button class="ghost small" on.click={await leave_town(session.game.friends)}>
         <Icon name={icons.map}/>"New town"
       </button>
       <button
@@ -62,6 +68,15 @@ view Masthead() {
     </div>
   </header>
   if @is_help_open { <Help on.close={@is_help_open = false}/> }
+  if @is_choosing_players {
+    <Players
+      on.confirm={
+        @is_choosing_players = false
+        await leave_town(value)
+      }
+      on.close={@is_choosing_players = false}
+    />
+  }
 }
 
 fn share_town() {
@@ -73,7 +88,8 @@ fn share_town() {
   }
 }
 
-fn leave_town() {
+// `friends` are the players in the next town.
+fn leave_town(friends: Friends) {
   if session.game.is_unfinished() {
     is_sure = await dialog.confirm(
       "Leave {session.town.name}?",
@@ -84,5 +100,5 @@ fn leave_town() {
     if not is_sure { return }
   }
 
-  session.start_new_town(session.game.friends)
+  session.start_new_town(friends)
 }

@@ -1,5 +1,5 @@
-import test_tabs { css, open_tab }
-import ./playing { click_and_watch, open_town }
+import test_tabs { css, open_tab, wait }
+import ./playing { click_and_watch, open_town, open_with_friends, desk_heading }
 
 test "the page opens on Monday, with the town drawn" with test_tabs {
   set_time_limit(120s)
@@ -29,6 +29,25 @@ test "a whole day fits a phone, and the focus follows the desk" with test_tabs {
   expect tab.is_focused(css(".desk h2"))
 }
 
+test "a day with friends fits a phone, and can be played by keyboard" with test_tabs {
+  set_time_limit(120s)
+  tab = open_with_friends(names: "comet")
+  tab.resize(360, 740)
+  morning = ["Show my cards", "Print it face down"]
+  evening = ["Check The Comet’s Monday story", "Check nothing tonight", "Next morning"]
+  for label in morning[..] + morning + evening {
+    expect tab.is_focused(css(".desk h2")) and not tab.overflows_horizontally(css("html"))
+    for _ in 0..12 {
+      if not tab.is_focused(label) { tab.press("tab") }
+    }
+
+    tab.press("enter")
+    wait(4s)
+  }
+
+  expect desk_heading(tab) == "Pass to The Comet"
+}
+
 test "the page stays muted after a reload" with test_tabs {
   tab = open_town(7)
   tab.click("Mute")
@@ -39,4 +58,9 @@ test "the page stays muted after a reload" with test_tabs {
 test "clicking about at random breaks nothing" with test_tabs {
   set_time_limit(120s)
   open_town(each(7, 12)).run_random_steps(60)
+}
+
+test "clicking about at random with friends breaks nothing" with test_tabs {
+  set_time_limit(120s)
+  open_with_friends(names: each("comet", "comet,lantern")).run_random_steps(60)
 }
