@@ -1,8 +1,10 @@
 import test_tabs { BrowserTab, css, wait }
 import ../playing {
   click_and_watch, click_map, colors_by_house, open_town, open_with_big_lie, place_of, play_days,
-  within, coins, desk_heading, hold, open_evening_with_friends,
+  within, coins, desk_heading, hold, open_evening_with_friends, open_save,
 }
+import ../rules/fixtures { save_after }
+import ../rules/friends { Friends }
 import ../rules/paper { Paper }
 import ../rules/town { houses }
 
@@ -207,4 +209,25 @@ test "a double click or a held key doesn't take the next person's turn to check"
   click_and_watch(tab, "Check nothing tonight")
   tab.double_click("Next morning")
   expect desk_heading(tab) == "Pass to The Comet"
+}
+
+test "a friend who hasn't the fee still gets a turn, is told why, and passes" {
+  set_time_limit(120s)
+  tab = open_save(save_after(10, 73, friends: Friends { comet: true, lantern: true }))
+  expect desk_heading(tab) == "The Comet’s turn to check" and coins(tab)[1] == 7
+  expect tab.is_visible("A check costs 10 coins, and you have 7.")
+  expect suspects(tab).size > 0 and tab.count(css(".evidence button:enabled")) == 0
+  tab.click("Check nothing tonight")
+  expect desk_heading(tab) == "The Lantern’s turn to check"
+}
+
+test "on a phone, a check from the foot of a long list brings its verdict into view" {
+  set_time_limit(120s)
+  tab = open_save(save_after(31, 7, friends: Friends { comet: true, lantern: true }))
+  tab.resize(390, 740)
+  tab.click(css(".pile > :last-child button"))
+  wait(1s)
+  (map, verdict) = (tab.bounding_box(css(".map-and-caption")), tab.bounding_box(css(".finding")))
+  expect tab.bounding_box(css(".desk h2")).y >= map.y + map.height
+  expect verdict.y + verdict.height <= tab.bounding_box(css(".desk footer")).y
 }

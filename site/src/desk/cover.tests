@@ -1,7 +1,10 @@
+import json
 import test_tabs { BrowserTab, css, wait }
 import ../playing {
   hold, coins, colors_by_house, desk_heading, draft_card, open_with_friends, print_card,
+  click_and_watch, open_save,
 }
+import ../rules/fixtures { week_of_lies }
 import ../rules/paper { Paper }
 import ../rules/survey { invent_town }
 
@@ -89,4 +92,16 @@ test "a double click or a held key doesn't lift the next cover, or print unseen"
   expect coins(tab) == [11, 10, 10]
   hold(tab, "Print it face down", key)
   expect is_covered_for(tab, :lantern) and tab.is_focused(css(".desk h2"))
+}
+
+test "a friend whom nobody will buy from still gets a turn, is told why, and passes" {
+  set_time_limit(120s)
+  tab = open_save(json.encode(week_of_lies(0)))
+  tab.click("Show my cards")
+  click_and_watch(tab, css(".desk footer button"))
+  expect is_covered_for(tab, :bugle)
+  tab.click("Show my cards")
+  expect tab.has_text(css(".desk"), "will take the Bugle now.")
+  tab.click("Leave the presses cold")
+  expect is_covered_for(tab, :comet)
 }

@@ -95,3 +95,35 @@ pub fn save_after(moves: Int, seed: Int, friends: Friends = Friends {}) -> Text 
 
   json.encode(kept)
 }
+
+// Three people play until Saturday morning. Each prints the widest lie that they can, and whoever
+// may check one of the Bugle's does.
+pub fn week_of_lies(seed: Int) -> History {
+  var kept = History { seed, friends: Friends { comet: true, lantern: true } }
+  var week = kept.replay()
+  while week.day < 5 {
+    lie = week.checkable(week.player()).first_where(at => week.stories[at].paper == :bugle)
+    move: Move = match week.phase {
+      :printing => widest_lie(week)
+      :checking => if lie is some(position) { :check(position) } else { :check_nothing }
+      else => :sleep
+    }
+
+    expect play(edit week, move)
+    settle(edit week)
+    kept.moves.push(move)
+  }
+
+  kept
+}
+
+fn widest_lie(game: Game) -> Move {
+  paper = game.player()
+  card = game.hand(paper).min_by(card => card.truth) else panic("the hand is empty")
+  wary = wary_of(game.stories, paper)
+  doorstep = houses()
+    .filter(house => not wary.has(house))
+    .max_by(house => game.forecast(Story(paper, game.day, card, 5, house)).size)
+    else return :print_nothing
+  :print(Edition { subject: card.subject, claimed: 5, doorstep })
+}
