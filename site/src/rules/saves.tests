@@ -25,6 +25,16 @@ pub const thursday_in_4242 = `{"seed":4242,"moves":[`
   + `{"print":{"subject":10,"claimed":5,"doorstep":18}},"check_nothing","sleep",`
   + `{"print":{"subject":8,"claimed":3,"doorstep":6}},"check_nothing","sleep"]}`
 
+test "a save with friends opens on the turn that it was left" {
+  saved = `{"seed":7,"friends":{"comet":true,"lantern":true},"moves":[`
+    + `{"print":{"subject":14,"claimed":5,"doorstep":9}},`
+    + `{"print":{"subject":19,"claimed":4,"doorstep":54}},`
+    + `{"print":{"subject":21,"claimed":2,"doorstep":56}},`
+    + `{"check":1},{"check":0},"check_nothing","sleep"]}`
+  week = json.decode<History>(saved).replay()
+  expect week.day == 1 and week.player() == :comet and scores(week) == [22, 70, 41]
+}
+
 // This isn't the fixtures' random_move, since a change to that mustn't change these weeks.
 fn recorded_move(game: Game, edit rng: Rng) -> Move {
   if game.phase == :resting { return :sleep }
@@ -86,4 +96,14 @@ test "weeks played alone replay as they did before there were friends" {
     (999750, "05ccf90c7b74bde3"),
   )
   expect digest_of_weeks(first_seed, Friends {}) == digest
+}
+
+test "weeks with friends replay as they did when friends were first saved" {
+  set_time_limit(120s)
+  (friends, digest) = each(
+    (Friends { comet: true }, "f351c3152c392884"),
+    (Friends { lantern: true }, "90df9350e27569a8"),
+    (Friends { comet: true, lantern: true }, "b08d45e57a54f62b"),
+  )
+  expect digest_of_weeks(0, friends) == digest
 }
