@@ -122,8 +122,8 @@ fn widest_lie(game: Game) -> Move {
   card = game.hand(paper).min_by(card => card.truth) else panic("the hand is empty")
   wary = wary_of(game.stories, paper)
   doorstep = houses()
-    .filter(house => not wary.has(house))
-    .max_by(house => game.forecast(Story(paper, game.day, card, 5, house)).size)
+      .filter(house => not wary.has(house))
+      .max_by(house => game.forecast(Story(paper, game.day, card, 5, house)).size)
     else return :print_nothing
   :print(Edition { subject: card.subject, claimed: 5, doorstep })
 }

@@ -1,5 +1,6 @@
 // Which papers are edited by people, and the order in which everyone goes.
 import json { Json }
+import ./game { Day }
 import ./paper { Paper }
 
 // The Bugle is always a person. Each of the others is a friend, or else the computer.
@@ -30,13 +31,32 @@ pub fn Friends.people(self) -> List<Paper> { Paper.all.filter(paper => @is_perso
 
 // Each day, yesterday's first person goes last.
 pub fn Friends.people_in_turn(self, day: Size) -> List<Paper> {
+  // Every person is in it once, and no computer is.
+  claim every paper: Paper {
+    result.count(one => one == paper) == if @is_person(paper) { 1 } else { 0 }
+  }
+
+  claim result.size == @people().size
+
   people = @people()
   first = day % people.size
   people[first..] + people[..first]
 }
 
+pub proof fn first_goes_last(friends: Friends, day: Day) {
+  claim friends.people_in_turn(0)
+    == [Paper.bugle, :comet, :lantern].filter(paper => friends.is_person(paper))
+
+  spec yesterday = friends.people_in_turn(day)
+  claim friends.people_in_turn(day + 1) == yesterday[1..] + yesterday[..1]
+}
+
 // They swap each day, since whoever goes first gets the pick of the stories to check.
 pub fn Friends.computers_in_turn(self, day: Size) -> List<Paper> {
+  claim every paper: Paper {
+    result.count(one => one == paper) == if @is_person(paper) { 0 } else { 1 }
+  }
+
   both: List<Paper> = if day % 2 == 0 { [:comet, :lantern] } else { [:lantern, :comet] }
   both.filter(paper => not @is_person(paper))
 }

@@ -43,6 +43,7 @@ pub type Game {
 }
   claim every position in @checked_today { position < @stories.size }
   claim @turns_taken < @friends.people().size
+  claim every method { @friends == old @friends }
   // No paper is ever in debt.
   claim every paper: Paper { coins_due(@stories, paper) >= 0 }
   claim every method { keeps_grudges(old @stories, @stories) }
@@ -81,7 +82,11 @@ pub fn Game.new(town: Town, seed: Int, friends: Friends = Friends {}) -> Game {
 pub fn Game.is_time_for_turns(self) -> Bool { @phase is :printing | :checking }
 
 // The person who is to print or check. At other times, it's the day's first person.
-pub fn Game.player(self) -> Paper { @friends.people_in_turn(@day)[@turns_taken] }
+pub fn Game.player(self) -> Paper {
+  claim @friends.is_person(result) and result == @friends.people_in_turn(@day)[@turns_taken]
+
+  @friends.people_in_turn(@day)[@turns_taken]
+}
 
 // Returns false, and changes nothing, if no other person is waiting for a turn.
 pub fn Game.pass_to_next_person(edit self) -> Bool {
@@ -219,6 +224,9 @@ pub fn Game.is_under_way(self) -> Bool { @phase is :spreading(_) | :correcting(_
 // Moves the day on by a step.
 pub fn Game.advance(edit self) {
   claim @stories.size == old @stories.size
+
+  // Each morning and evening starts with the day's first person.
+  claim @turns_taken == 0
 
   // By day, each story is bought by just those next in its path who trust its own paper.
   claim if old @phase is :spreading(_) { has_spread(old @stories, @stories, @town) }

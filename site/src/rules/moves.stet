@@ -5,6 +5,7 @@ import ./friends { Friends }
 import ./game { Edition, Game, keeps_grudges, keeps_sales }
 import ./paper { Paper }
 import ./rivals { choose_check, choose_edition }
+import ./story { Story }
 import ./survey { invent_town }
 
 // A move doesn't name a paper. It's made for the person whose turn it is.
@@ -40,17 +41,45 @@ pub fn play(edit game: Game, move: Move) -> Bool {
   claim keeps_grudges(old game.stories, game.stories)
     and keeps_sales(old game.stories, game.stories)
 
-  // The computers answer the last person's move, and nothing else is checked in their names.
-  claim if result and game.turns_taken == 0 {
-    (game.friends.comet or take_turn(rival: :comet) called)
-      and (game.friends.lantern or take_turn(rival: :lantern) called)
+  // A move uses up one turn. Until the last person has had theirs, the day stands still.
+  spec was = old game
+  spec is_last = not was.is_time_for_turns() or was.turns_taken + 1 == was.friends.people().size
+  claim if result and not is_last {
+    game.turns_taken == was.turns_taken + 1 and game.phase == was.phase and game.day == was.day
   }
+
+  claim if result and not is_last { moves_only(was.player(), was.stories, game.stories) }
+  claim if result and is_last { game.turns_taken == 0 and game.phase != was.phase }
+
+  // Then each computer has one turn, and no computer ever goes for a person.
+  claim if result and is_last {
+    (was.friends.comet or take_turn(rival: :comet) called)
+      and (was.friends.lantern or take_turn(rival: :lantern) called)
+  }
+
+  claim take_turn.calls.size <= Paper.all.size - was.friends.people().size
+  claim before take_turn(_, rival) { is_last and not was.friends.is_person(rival) }
 
   // They do so before the day moves on, while they may still print or check.
   claim before take_turn(now, _) { now.phase == old game.phase and now.day == old game.day }
-  claim before Game.check(_, checker, position) {
-    checker == old game.player() or last choose_check(paper: checker) returned some(position)
+
+  // Nothing is printed or checked in a paper's name unless it's that person's turn, or that
+  // computer's choice.
+  claim before Game.print(_, printer, edition) {
+    printer == was.player()
+      or (not was.friends.is_person(printer)
+        and last choose_edition(paper: printer) returned some(edition))
   }
+
+  claim before Game.check(_, checker, position) {
+    checker == was.player()
+      or (not was.friends.is_person(checker)
+        and last choose_check(paper: checker) returned some(position))
+  }
+
+  // Someone whose turn it is can always pass.
+  claim if was.phase == :printing and move == :print_nothing { result }
+  claim if was.phase == :checking and move == :check_nothing { result }
 
   is_made = match move {
     :print(edition) => game.print(game.player(), edition)
@@ -65,6 +94,19 @@ pub fn play(edit game: Game, move: Move) -> Bool {
   for rival in game.friends.computers_in_turn(game.day) { take_turn(edit game, rival) }
   game.advance()
   true
+}
+
+// No story or correction has traveled, and whatever has been printed or checked is this paper's
+// doing.
+spec fn moves_only(paper: Paper, before: [Story], after: [Story]) -> Bool {
+  before.size <= after.size <= before.size + 1 and every i, now in after {
+    if i >= before.size {
+      now.paper == paper and now.lanes_run == 0 and now.checker is none
+    } else {
+      identical(now, before[i])
+        or (now.checker == paper and now.sales == before[i].sales and (now.correction else 0) == 0)
+    }
+  }
 }
 
 fn take_turn(edit game: Game, rival: Paper) {
