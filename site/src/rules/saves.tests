@@ -5,12 +5,14 @@ import codec
 import json
 import random { Rng }
 import sha256
+import ./cards { levels }
 import ./friends { Friends }
 import ./game { Edition, Game }
 import ./headlines { headline }
 import ./moves { History, Move, play, settle }
 import ./paper { Paper }
 import ./standing { standings, wary_of }
+import ./suspicion { Dossier }
 import ./town { houses }
 
 fn scores(game: Game) -> List<Int> { standings(game.stories).map(one => one.score()) }
@@ -106,4 +108,20 @@ test "weeks with friends replay as they did when friends were first saved" {
     (Friends { comet: true, lantern: true }, "b08d45e57a54f62b"),
   )
   expect digest_of_weeks(0, friends) == digest
+}
+
+// Random weeks seldom come to the extremes of doubt, where a change would alter a few saves.
+test "a computer doubts every record just as much as it did" {
+  var doubts = List<Int>()
+  for claimed in levels {
+    for exposed in 0..=6 {
+      for cleared in 0..=6 {
+        for is_one_too_many in [false, true] {
+          doubts.push(Dossier { claimed, exposed, cleared, is_one_too_many, reach: 1 }.doubt())
+        }
+      }
+    }
+  }
+
+  expect codec.hex(sha256.sha256(json.encode(doubts))[..8]) == "35adfe92815a230c"
 }
