@@ -1,5 +1,5 @@
 import test_tabs { css, open_tab, wait }
-import ./playing { click_and_watch, open_town, open_with_friends, desk_heading }
+import ./playing { click_and_watch, desk_heading, open_town, open_with_friends }
 
 test "the page opens on Monday, with the town drawn" with test_tabs {
   set_time_limit(120s)

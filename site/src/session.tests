@@ -1,8 +1,8 @@
 import json
 import test_tabs { BrowserTab, css, open_blank_tab, open_tab, wait }
 import ./playing {
-  click_and_watch, open_town, open_with_big_lie, play_days, play_week, within, coins, desk_heading,
-  open_with_friends, print_card,
+  click_and_watch, coins, desk_heading, open_town, open_with_big_lie, open_with_friends, play_days,
+  play_week, print_card, within,
 }
 import ./rules/fixtures { save_after }
 import ./rules/game { day_names }

@@ -1,7 +1,7 @@
 import test_tabs { BrowserTab, css, wait }
 import ../playing {
-  click_and_watch, click_map, colors_by_house, open_town, open_with_big_lie, place_of, play_days,
-  within, coins, desk_heading, hold, open_evening_with_friends, open_save,
+  click_and_watch, click_map, coins, colors_by_house, desk_heading, hold, open_evening_with_friends,
+  open_save, open_town, open_with_big_lie, place_of, play_days, within,
 }
 import ../rules/fixtures { save_after }
 import ../rules/friends { Friends }

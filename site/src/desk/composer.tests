@@ -1,7 +1,7 @@
 import test_tabs { css }
 import ../playing {
-  click_and_watch, click_map, colors_by_house, open_town, open_with_big_lie, place_of, within,
-  open_with_friends,
+  click_and_watch, click_map, colors_by_house, open_town, open_with_big_lie, open_with_friends,
+  place_of, within,
 }
 import ../rules/paper { Paper }
 import ../rules/point { Point }

@@ -1,8 +1,8 @@
 import json
 import test_tabs { BrowserTab, css, wait }
 import ../playing {
-  hold, coins, colors_by_house, desk_heading, draft_card, open_with_friends, print_card,
-  click_and_watch, open_save,
+  click_and_watch, coins, colors_by_house, desk_heading, draft_card, hold, open_save,
+  open_with_friends, print_card,
 }
 import ../rules/fixtures { week_of_lies }
 import ../rules/paper { Paper }

@@ -1,7 +1,7 @@
 import test_tabs { css }
 import ../playing {
-  click_and_watch, color_on_map, open_town, play_days, play_week, desk_heading, open_with_friends,
-  print_card, open_save,
+  click_and_watch, color_on_map, desk_heading, open_save, open_town, open_with_friends, play_days,
+  play_week, print_card,
 }
 import ../rules/fixtures { save_after }
 import ../rules/friends { Friends }
