@@ -1,5 +1,7 @@
 // Steps that the page tests share.
 import test_tabs { BrowserTab, css, open_blank_tab, open_tab, wait }
+import ./rules/game { Day }
+import ./rules/paper { Paper }
 import ./rules/point { Point }
 import ./rules/survey { invent_town }
 import ./rules/town { House, map_width }
@@ -104,6 +106,18 @@ pub fn desk_heading(tab: BrowserTab) -> Text { tab.texts(css(".desk h2")).join("
 
 pub fn coins(tab: BrowserTab) -> List<Int> {
   tab.texts(css(".paper li:first-child")).filter_map(text => text.cut(' ').0.to_int())
+}
+
+// What a paper's cards on the scoreboard show.
+pub fn faces(tab: BrowserTab, paper: Paper) -> List<Text> {
+  tab.texts(css(".paper.{paper.name} button"))
+}
+
+// A card's tip, which has to be what's read aloud too.
+pub fn tip(tab: BrowserTab, paper: Paper, day: Day) -> Text {
+  card = css(".paper.{paper.name} button:nth-child({day + 1})")
+  expect tab.attribute(card, "data-tip") == tab.name_of(card)
+  tab.name_of(card)
 }
 
 // Lifts the cover, and drafts the card at this place in the hand, counting from 1.

@@ -48,9 +48,10 @@ li :global(svg) { width: 13px; height: 13px; }
 
 .printed > * {
   display: flex;
+  flex-direction: column;
   align-items: center;
   justify-content: center;
-  gap: 1px;
+  gap: 0;
   height: 46px;
   padding: 0;
   border-radius: 4px;
@@ -68,6 +69,8 @@ button {
 }
 
 button small { color: inherit; font-size: 0.7rem; }
+.claim { display: flex; align-items: center; gap: 1px; }
+.was { font-weight: 400; line-height: 1; white-space: nowrap; }
 .cleared { border-color: currentColor; background: #e9f3e2; color: var(--green-ink); }
 .exposed { border-color: var(--ink); background: var(--ink); color: #ffb09c; }
 

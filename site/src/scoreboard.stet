@@ -3,6 +3,7 @@ import icons { Icon }
 import ./rules/game { day_names, sunday }
 import ./rules/headlines { headline }
 import ./rules/paper { Paper }
+import ./rules/reminders { Reminder, reminder }
 import ./rules/standing { Standing, points_per_household }
 import ./rules/story { Story }
 import ./session
@@ -59,23 +60,29 @@ fn editor_of(paper: Paper) -> Text {
   if session.game.friends.is_person(paper) { "A person" } else { "{paper.editor}, computer" }
 }
 
-// A card lies face down under its claim until a check turns it over.
+// A card shows its claim, and beneath that its real stars, unless they're a secret.
 view PrintedCard(position: Size, printed: Story) {
+  live known = reminder(session.game, printed)
+  live words = summary(printed) + (@known.map(really) else "")
+
   <button
     class="plain"
     class.cleared={printed.is_cleared()}
     class.exposed={printed.is_exposed()}
-    aria-label={summary(printed)}
-    data-tip={summary(printed)}
+    aria-label={@words}
+    data-tip={@words}
     on.pointerenter={spotlight.point_at(position)}
     on.focus={spotlight.point_at(position)}
     on.pointerleave={spotlight.clear()}
     on.blur={spotlight.clear()}
   >
-    "{printed.claimed}"
-    <small>
-      if printed.is_cleared() { "✓" } else if printed.is_exposed() { "✗" } else { "★" }
-    </small>
+    <span class="claim">
+      "{printed.claimed}"
+      <small>
+        if printed.is_cleared() { "✓" } else if printed.is_exposed() { "✗" } else { "★" }
+      </small>
+    </span>
+    if @known is some(known) { <small class="was">"was {known.truth}"</small> }
   </button>
 }
 
@@ -90,4 +97,8 @@ fn summary(printed: Story) -> Text {
 
   readers = printed.takings.with_noun("reader", "readers")
   "{day_names[printed.day]}: “{headline(printed.subject(), printed.claimed)}”, {readers}, {verdict}"
+}
+
+fn really(known: Reminder) -> Text {
+  ". Really {known.truth.with_noun("star", "stars")}: “{known.headline}”"
 }

@@ -1,7 +1,7 @@
-import test_tabs { css, wait }
+import test_tabs { BrowserTab, css, wait }
 import ./playing {
-  click_and_watch, colors_by_house, open_town, open_with_big_lie, open_with_friends, print_card,
-  within,
+  click_and_watch, coins, colors_by_house, faces, open_evening_with_friends, open_save, open_town,
+  open_with_big_lie, open_with_friends, play_week, print_card, tip, within,
 }
 import ./rules/paper { Paper }
 import ./rules/town { House, houses }
@@ -99,4 +99,87 @@ test "with friends, the scoreboard says who's a person, and whose turn it is" {
   }
 
   expect not tab.is_visible("Their turn")
+}
+
+fn all_faces(tab: BrowserTab) -> List<Text> { Paper.all.flat_map(paper => faces(tab, paper)) }
+
+test "alone, my own card shows its real stars, and a rival's doesn't" {
+  set_time_limit(120s)
+  tab = open_with_big_lie()
+  expect all_faces(tab) == ["5 ★ was 2", "4 ★", "2 ★"]
+  expect tip(tab, :bugle, 0)
+    == "Monday: “Postman Is Spy for Six Nations”, 19 readers, not checked. Really 2 stars: “Letter Arrives a Year Late”"
+  expect tip(tab, :comet, 0) == "Monday: “Every Left Sock in Town Gone”, 15 readers, not checked"
+  expect coins(tab) == [29, 25, 23]
+}
+
+test "a checked card shows its real stars, the next morning and after a reload too" {
+  set_time_limit(120s)
+  tab = open_with_big_lie()
+  for step in ["Check The Comet’s Monday story", "Next morning", "reload"] {
+    if step == "reload" { tab.reload() } else { click_and_watch(tab, step) }
+    expect all_faces(tab) == ["5 ✗ was 2", "4 ✓ was 4", "2 ★"]
+    expect tip(tab, :comet, 0)
+      == "Monday: “Every Left Sock in Town Gone”, 15 readers, cleared. Really 4 stars: “Every Left Sock in Town Gone”"
+    expect coins(tab) == [19, 35, 13]
+  }
+}
+
+test "a card that was played down shows its real stars too" {
+  set_time_limit(120s)
+  tab = open_town(7)
+  tab.click(css(".hand button", showing: "Shed Sighted Over France"))
+  tab.click("Claim 2 stars")
+  tab.type("Doorstep", "Cobb")
+  click_and_watch(tab, "Print it face down")
+  expect faces(tab, :bugle) == ["2 ★ was 4"]
+  expect tip(tab, :bugle, 0)
+    == "Monday: “Loud Bang in Inventor’s Shed”, 10 readers, not checked. Really 4 stars: “Shed Sighted Over France”"
+}
+
+// Thursday morning, alone in town 4242.
+const thursday = `{"seed":4242,"moves":[{"print":{"subject":12,"claimed":4,"doorstep":60}},"check_nothing","sleep",{"print":{"subject":10,"claimed":5,"doorstep":18}},"check_nothing","sleep",{"print":{"subject":8,"claimed":3,"doorstep":6}},"check_nothing","sleep"]}`
+
+test "an old save shows what my cards were, and looking at them changes nothing" {
+  set_time_limit(120s)
+  tab = open_save(thursday)
+  expect faces(tab, :bugle) == ["4 ✓ was 4", "5 ★ was 3", "3 ★ was 5"]
+  for day in 1..=3 {
+    card = css(".paper.bugle button:nth-child({day})")
+    tab.hover(card)
+    click_and_watch(tab, card)
+  }
+
+  expect tab.texts(css(".score")) == ["183", "99", "173"]
+  expect tab.stored(:local, "game") == thursday and tab.is_visible("Print it face down")
+}
+
+test "the final edition shows every card's real stars" {
+  set_time_limit(120s)
+  tab = open_save(thursday)
+  play_week(tab, [4, 5, 5])
+  expect tab.texts(css(".score")) == ["216", "155", "158"]
+  truths = [[4, 3, 5, 1, 2, 1], [4, 1, 3, 2, 5, 2], [5, 1, 3, 2, 4, 2]]
+  for paper in Paper.all {
+    expect tab.texts(css(".paper.{paper.name} .was"))
+      == truths[Int(paper)].map(truth => "was {truth}")
+  }
+
+  expect tip(tab, :bugle, 5)
+    == "Saturday: “Next Tuesday Has Been Canceled”, 20 readers, not checked. Really 1 star: “Church Clock a Minute Slow”"
+  tab.click("Replay this town")
+  expect all_faces(tab).is_empty()
+}
+
+test "with friends, each card shows its real stars as it's checked" {
+  set_time_limit(120s)
+  tab = open_evening_with_friends()
+  expect all_faces(tab) == ["5 ★", "4 ★", "2 ★"]
+  click_and_watch(tab, "Check The Comet’s Monday story")
+  expect all_faces(tab) == ["5 ★", "4 ✓ was 4", "2 ★"]
+  click_and_watch(tab, "Check The Lantern’s Monday story")
+  expect all_faces(tab) == ["5 ★", "4 ✓ was 4", "2 ✓ was 2"]
+  click_and_watch(tab, "Check The Bugle’s Monday story")
+  expect all_faces(tab) == ["5 ✗ was 2", "4 ✓ was 4", "2 ✓ was 2"]
+  expect coins(tab) == [19, 25, 23]
 }

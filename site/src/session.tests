@@ -154,7 +154,7 @@ test "two tabs each play their own game, and the last to move is saved if the pl
   second.click("Claim 5 stars")
   second.click("Print it face down")
   click_and_watch(second, "Give it up")
-  expect first.texts(css(".paper.bugle button")) == ["1 ★"]
+  expect first.texts(css(".paper.bugle button")) == ["1 ★ was 2"]
   first.reload()
   expect first.texts(css(".papers")) == second.texts(css(".papers"))
 }
