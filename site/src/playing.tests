@@ -1,6 +1,6 @@
 // Steps that the page tests share.
 import test_tabs { BrowserTab, css, open_blank_tab, open_tab, wait }
-import ./rules/game { Day }
+import ./rules/game { Day, day_names, sunday }
 import ./rules/paper { Paper }
 import ./rules/point { Point }
 import ./rules/survey { invent_town }
@@ -111,6 +111,19 @@ pub fn coins(tab: BrowserTab) -> List<Int> {
 // What a paper's cards on the scoreboard show.
 pub fn faces(tab: BrowserTab, paper: Paper) -> List<Text> {
   tab.texts(css(".paper.{paper.name} button"))
+}
+
+// Each card on the scoreboard that has a red corner, as in "bugle Monday".
+pub fn red_corners(tab: BrowserTab) -> List<Text> {
+  var found = List<Text>()
+  for paper in Paper.all {
+    for day in 0..sunday {
+      corner = css(".paper.{paper.name} button:nth-child({day + 1}) .red-corner")
+      if tab.count(corner) > 0 { found.push("{paper.name} {day_names[day]}") }
+    }
+  }
+
+  found
 }
 
 // A card's tip, which has to be what's read aloud too.

@@ -44,7 +44,12 @@ ul {
 li { display: flex; align-items: center; gap: 3px; margin: 0; font-size: 0.82rem; }
 li :global(svg) { width: 13px; height: 13px; }
 
-.printed { display: grid; grid-template-columns: repeat(6, minmax(0, 1fr)); gap: 5px; }
+.printed {
+  container-type: inline-size;
+  display: grid;
+  grid-template-columns: repeat(6, minmax(0, 1fr));
+  gap: 5px;
+}
 
 .printed > * {
   display: flex;
@@ -60,6 +65,7 @@ li :global(svg) { width: 13px; height: 13px; }
 .slot { border: 1px dashed var(--hairline); color: var(--faded-ink); font-size: 0.7rem; }
 
 button {
+  position: relative;
   border: 1.5px solid var(--paper-text);
   background: var(--card-back), var(--paper-text);
   color: white;
@@ -70,8 +76,27 @@ button {
 
 button small { color: inherit; font-size: 0.7rem; }
 .claim { display: flex; align-items: center; gap: 1px; }
-.was { font-weight: 400; line-height: 1; white-space: nowrap; }
+
+/* This shrinks with the cards, which are narrowest where two papers only just fit side by side. */
+.was {
+  font-size: min(0.7rem, 5.3cqi);
+  font-weight: 400;
+  line-height: 1;
+  white-space: nowrap;
+}
+
 .cleared { border-color: currentColor; background: #e9f3e2; color: var(--green-ink); }
 .exposed { border-color: var(--ink); background: var(--ink); color: #ffb09c; }
+
+/* The white band sets the red apart from every paper's color, and above all the Comet's. */
+.red-corner {
+  position: absolute;
+  top: -1px;
+  right: -1px;
+  width: min(19px, 55%);
+  aspect-ratio: 1;
+  border-top-right-radius: 4px;
+  background: linear-gradient(to bottom left, #f01000 38%, white 40% 50%, transparent 52%);
+}
 
 @keyframes lay-down { from { opacity: 0; translate: 0 -14px; rotate: -12deg; } }

@@ -82,7 +82,10 @@ view PrintedCard(position: Size, printed: Story) {
         if printed.is_cleared() { "✓" } else if printed.is_exposed() { "✗" } else { "★" }
       </small>
     </span>
-    if @known is some(known) { <small class="was">"was {known.truth}"</small> }
+    if @known is some(known) {
+      <small class="was">"was {known.truth}"</small>
+      if known.is_standing_lie { <span class="red-corner"></span> }
+    }
   </button>
 }
 

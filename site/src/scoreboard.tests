@@ -1,7 +1,7 @@
-import test_tabs { BrowserTab, css, wait }
+import test_tabs { BrowserTab, css, role, wait }
 import ./playing {
   click_and_watch, coins, colors_by_house, faces, open_evening_with_friends, open_save, open_town,
-  open_with_big_lie, open_with_friends, play_week, print_card, tip, within,
+  open_with_big_lie, open_with_friends, play_week, print_card, red_corners, tip, within,
 }
 import ./rules/paper { Paper }
 import ./rules/town { House, houses }
@@ -107,6 +107,7 @@ test "alone, my own card shows its real stars, and a rival's doesn't" {
   set_time_limit(120s)
   tab = open_with_big_lie()
   expect all_faces(tab) == ["5 ★ was 2", "4 ★", "2 ★"]
+  expect red_corners(tab) == ["bugle Monday"]
   expect tip(tab, :bugle, 0)
     == "Monday: “Postman Is Spy for Six Nations”, 19 readers, not checked. Really 2 stars: “Letter Arrives a Year Late”"
   expect tip(tab, :comet, 0) == "Monday: “Every Left Sock in Town Gone”, 15 readers, not checked"
@@ -118,7 +119,7 @@ test "a checked card shows its real stars, the next morning and after a reload t
   tab = open_with_big_lie()
   for step in ["Check The Comet’s Monday story", "Next morning", "reload"] {
     if step == "reload" { tab.reload() } else { click_and_watch(tab, step) }
-    expect all_faces(tab) == ["5 ✗ was 2", "4 ✓ was 4", "2 ★"]
+    expect all_faces(tab) == ["5 ✗ was 2", "4 ✓ was 4", "2 ★"] and red_corners(tab).is_empty()
     expect tip(tab, :comet, 0)
       == "Monday: “Every Left Sock in Town Gone”, 15 readers, cleared. Really 4 stars: “Every Left Sock in Town Gone”"
     expect coins(tab) == [19, 35, 13]
@@ -132,7 +133,7 @@ test "a card that was played down shows its real stars too" {
   tab.click("Claim 2 stars")
   tab.type("Doorstep", "Cobb")
   click_and_watch(tab, "Print it face down")
-  expect faces(tab, :bugle) == ["2 ★ was 4"]
+  expect faces(tab, :bugle) == ["2 ★ was 4"] and red_corners(tab).is_empty()
   expect tip(tab, :bugle, 0)
     == "Monday: “Loud Bang in Inventor’s Shed”, 10 readers, not checked. Really 4 stars: “Shed Sighted Over France”"
 }
@@ -144,6 +145,7 @@ test "an old save shows what my cards were, and looking at them changes nothing"
   set_time_limit(120s)
   tab = open_save(thursday)
   expect faces(tab, :bugle) == ["4 ✓ was 4", "5 ★ was 3", "3 ★ was 5"]
+  expect red_corners(tab) == ["bugle Tuesday"]
   for day in 1..=3 {
     card = css(".paper.bugle button:nth-child({day})")
     tab.hover(card)
@@ -165,21 +167,54 @@ test "the final edition shows every card's real stars" {
       == truths[Int(paper)].map(truth => "was {truth}")
   }
 
+  expect red_corners(tab) == ["bugle Friday", "bugle Saturday"]
   expect tip(tab, :bugle, 5)
     == "Saturday: “Next Tuesday Has Been Canceled”, 20 readers, not checked. Really 1 star: “Church Clock a Minute Slow”"
   tab.click("Replay this town")
   expect all_faces(tab).is_empty()
 }
 
+// At 412 pixels two papers fit side by side, so the cards are at their narrowest.
+test "on a phone, six cards fit in a row with their real stars, and so does a tip" {
+  set_time_limit(120s)
+  tab = open_save(thursday)
+  play_week(tab, [4, 5, 5])
+  for width in [320, 390, 412] {
+    tab.resize(width, 800)
+    expect not tab.overflows_horizontally(css("html, .printed"))
+    cards = tab.bounding_boxes(css(".printed button"))
+    claims = tab.bounding_boxes(css(".printed .claim"))
+    truths = tab.bounding_boxes(css(".printed .was"))
+    expect truths.size == 18
+    for i, card in cards {
+      expect card.y == cards[i / 6 * 6].y
+      expect card.x <= truths[i].x and truths[i].x + truths[i].width <= card.x + card.width
+      expect claims[i].y + claims[i].height <= truths[i].y
+      expect truths[i].y + truths[i].height <= card.y + card.height
+    }
+
+    // The first of these may scroll the page, which hides a tip.
+    for day in [5, 6] {
+      tab.hover(css(".paper.bugle button:nth-child({day})"))
+      wait(1s)
+    }
+
+    expect tab.texts(role(:tooltip)) == [tip(tab, :bugle, 5)]
+    box = tab.bounding_box(role(:tooltip))
+    expect box.x >= 0.0 and box.x + box.width <= F64(width)
+    expect not tab.overflows_horizontally(role(:tooltip))
+  }
+}
+
 test "with friends, each card shows its real stars as it's checked" {
   set_time_limit(120s)
   tab = open_evening_with_friends()
-  expect all_faces(tab) == ["5 ★", "4 ★", "2 ★"]
+  expect all_faces(tab) == ["5 ★", "4 ★", "2 ★"] and red_corners(tab).is_empty()
   click_and_watch(tab, "Check The Comet’s Monday story")
   expect all_faces(tab) == ["5 ★", "4 ✓ was 4", "2 ★"]
   click_and_watch(tab, "Check The Lantern’s Monday story")
   expect all_faces(tab) == ["5 ★", "4 ✓ was 4", "2 ✓ was 2"]
   click_and_watch(tab, "Check The Bugle’s Monday story")
   expect all_faces(tab) == ["5 ✗ was 2", "4 ✓ was 4", "2 ✓ was 2"]
-  expect coins(tab) == [19, 25, 23]
+  expect coins(tab) == [19, 25, 23] and red_corners(tab).is_empty()
 }

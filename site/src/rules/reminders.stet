@@ -4,12 +4,14 @@ import ./game { Game }
 import ./headlines { headline }
 import ./story { Story }
 
-pub data Reminder { truth: Level, headline: Text }
+// A standing lie is an exaggeration that nobody has checked.
+pub data Reminder { truth: Level, headline: Text, is_standing_lie: Bool }
 
 // It's none if the card has to stay face down.
 pub fn reminder(game: Game, printed: Story) -> Reminder? {
   is_own = game.friends.is_empty() and printed.paper == game.player()
   if printed.checker is none and game.phase != :over and not is_own { return none }
   truth = printed.truth()
-  Reminder { truth, headline: headline(printed.subject(), truth) }
+  is_standing_lie = printed.claimed > truth and printed.checker is none
+  Reminder { truth, headline: headline(printed.subject(), truth), is_standing_lie }
 }
