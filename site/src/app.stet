@@ -3,6 +3,7 @@ import widgets/dialog
 import widgets/toasts
 import widgets/tooltips
 import ./desk/desk { Desk }
+import ./draft
 import ./help { Help }
 import ./map/town_map { TownMap }
 import ./players { Players }
@@ -23,7 +24,8 @@ view Page() {
       <Desk/>
       <Scoreboard/>
     </main>
-    <tooltips.Tooltips/>
+    // An open tip keeps its words, which may be a friend's secret, so it goes as the cover returns.
+    <tooltips.Tooltips key={draft.is_covered}/>
     <toasts.ToastList/>
     <dialog.ConfirmDialog/>
   </div>

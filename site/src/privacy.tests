@@ -1,8 +1,11 @@
-// With friends, the page gives away no unchecked card, and no hand that wasn't asked for.
+// With friends, the page shows no hand or unchecked card, but those of the person who has asked.
 import json
 import random { Rng }
-import test_tabs { BrowserTab, css, wait }
-import ./playing { open_with_friends }
+import test_tabs { BrowserTab, css, role, wait }
+import ./playing {
+  click_and_watch, desk_heading, faces, open_evening_with_friends, open_with_friends, red_corners,
+  tip,
+}
 import ./rules/cards { levels }
 import ./rules/friends { Friends }
 import ./rules/game { Game, day_names }
@@ -25,8 +28,21 @@ fn expect_secrets_kept(tab: BrowserTab, game: Game, asker: Paper?) {
 
   for story in game.stories.filter(story => story.checker is none) {
     told = levels.filter(level => page.contains(headline(story.subject(), level)))
-    expect told == [story.claimed]
+    is_own = story.paper == asker
+    expect told
+      == levels.filter(level => level == story.claimed or (is_own and level == story.truth()))
   }
+
+  // Neither "was 2", nor a red corner, nor a tip is on any other card.
+  known = game.stories.filter(story => story.checker is not none or story.paper == asker)
+  for paper in Paper.all {
+    truths = known.filter(story => story.paper == paper).map(story => "was {story.truth()}")
+    expect tab.texts(css(".paper.{paper.name} .was")) == truths
+  }
+
+  expect tab.count(css("[data-tip*=Really]")) == known.size
+  expect tab.count(css(".red-corner"))
+    == known.count(story => story.checker is none and not story.is_honest())
 
   expect tab.count(css(".face-up")) == game.checked_today.size
   has_draft =
@@ -49,7 +65,7 @@ fn take_turn(tab: BrowserTab, game: Game, edit rng: Rng) {
   }
 }
 
-test "all week, the page shows only the hand that was asked for, and no unchecked card" {
+test "all week, the page shows no hand or unchecked card but those that were asked for" {
   set_time_limit(5m)
   (names, friends) = each(
     ("comet,lantern", Friends { comet: true, lantern: true }),
@@ -70,4 +86,53 @@ test "all week, the page shows only the hand that was asked for, and no unchecke
 
   expect game.stories.count(story => story.checker is none and not story.is_honest()) > 0
   expect game.stories.count(story => story.is_exposed()) > 0
+}
+
+// On Monday the Bugle printed a two as five, and nobody checked anything. The Comet goes first.
+fn open_tuesday() -> BrowserTab {
+  tab = open_evening_with_friends()
+  for _ in 0..3 { click_and_watch(tab, "Check nothing tonight") }
+  click_and_watch(tab, "Next morning")
+  tab
+}
+
+test "each friend sees what their own cards were, only while their cover is off" {
+  set_time_limit(120s)
+  tab = open_tuesday()
+  for (paper, truth) in [(Paper.comet, "was 4"), (:lantern, "was 2"), (:bugle, "was 2")] {
+    expect tab.count(css(".was, .red-corner")) == 0
+    tab.click("Show my cards")
+    expect tab.texts(css(".was")) == [truth] and faces(tab, paper)[0].ends_with(truth)
+    expect red_corners(tab) == if paper == :bugle { ["bugle Monday"] } else { [] }
+    expect Paper.all.filter(one => tip(tab, one, 0).contains("Really")) == [paper]
+    tab.reload()
+    expect tab.count(css(".was, .red-corner")) == 0
+    click_and_watch(tab, "Show my cards")
+    click_and_watch(tab, "Print it face down")
+  }
+
+  expect desk_heading(tab) == "The Comet’s turn to check"
+    and tab.count(css(".was, .red-corner")) == 0
+}
+
+test "a tip that's open as its owner prints doesn't stay for the next person" {
+  set_time_limit(120s)
+  tab = open_tuesday()
+  tab.resize(1280, 1000)
+  click_and_watch(tab, "Show my cards")
+  tab.focus("Print it face down")
+  way = each("enter", "held space", "screen reader")
+  if way == "held space" { tab.key_down("space") }
+  tab.hover(css(".paper.comet button"))
+  wait(1s)
+  expect tab.has_text(role(:tooltip), "Really 4 stars")
+  match way {
+    "enter" => tab.press("enter")
+    "held space" => tab.key_up("space")
+    else => tab.fire_event("Print it face down", "click")
+  }
+
+  expect desk_heading(tab) == "Pass to The Lantern" and not tab.screen().contains("Really")
+  wait(1s)
+  expect not tab.screen().contains("Really")
 }

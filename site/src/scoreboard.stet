@@ -1,5 +1,6 @@
 // Each paper's score, and the cards that it has printed.
 import icons { Icon }
+import ./draft
 import ./rules/game { day_names, sunday }
 import ./rules/headlines { headline }
 import ./rules/paper { Paper }
@@ -62,7 +63,7 @@ fn editor_of(paper: Paper) -> Text {
 
 // A card shows its claim, and beneath that its real stars, unless they're a secret.
 view PrintedCard(position: Size, printed: Story) {
-  live known = reminder(session.game, printed)
+  live known = reminder(session.game, printed, draft.is_covered)
   live words = summary(printed) + (@known.map(really) else "")
 
   <button
