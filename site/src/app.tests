@@ -17,6 +17,13 @@ test "reading the rules leaves a half-made front page as it was" with test_tabs 
   expect tab.attribute("Claim 4 stars", "aria-pressed") == "true"
 }
 
+test "the help explains the real stars and the red corner" with test_tabs {
+  tab = open_town(7)
+  tab.click("How to play")
+  expect tab.has_text(css(".rules"), "“was 2” gives the real stars")
+  expect tab.has_text(css(".rules"), "a red corner marks an exaggeration that nobody has checked")
+}
+
 test "a whole day fits a phone, and the focus follows the desk" with test_tabs {
   set_time_limit(120s)
   tab = open_town(7)

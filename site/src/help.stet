@@ -50,6 +50,11 @@ pub view Help(on.close) {
           for i, truth in deck_truths key i { <Stars level={truth}/> }
         </span>
       </Rule>
+      <Rule title="What a card really was">
+        "On the scoreboard, “was 2” gives the real stars of checked cards, of your own (with "
+        "friends, only while your hand is showing), and of every card at the final edition. Among "
+        "those, a red corner marks an exaggeration that nobody has checked."
+      </Rule>
       <Rule title="Playing with friends">
         "Under Players, make the Comet or the Lantern a person, and pass one screen around. People "
         "go one at a time, and each day yesterday’s first goes last. Computers go after them. The "
