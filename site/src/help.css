@@ -16,5 +16,5 @@ h3 {
 
 .rules p { margin: 0; font-size: 0.95rem; line-height: 1.4; }
 
-.deck { display: flex; flex-wrap: wrap; gap: 5px; margin-top: 8px; font-size: 0.8rem; }
+.deck { display: flex; flex-wrap: wrap; gap: 5px; margin-block: 8px; font-size: 0.8rem; }
 .deck :global(.stars) { padding: 3px 7px; border: 1px solid var(--ink); border-radius: 4px; }

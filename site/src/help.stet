@@ -49,8 +49,6 @@ pub view Help(on.close) {
         <span class="deck">
           for i, truth in deck_truths key i { <Stars level={truth}/> }
         </span>
-      </Rule>
-      <Rule title="What a card really was">
         "On the scoreboard, “was 2” gives the real stars of checked cards, of your own (with "
         "friends, only while your hand is showing), and of every card at the final edition. Among "
         "those, a red corner marks an exaggeration that nobody has checked."
