@@ -1,6 +1,8 @@
 // Steps that the page tests share.
+import json
 import test_tabs { BrowserTab, css, open_blank_tab, open_tab, wait }
 import ./rules/game { Day, day_names, sunday }
+import ./rules/moves { History }
 import ./rules/paper { Paper }
 import ./rules/point { Point }
 import ./rules/survey { invent_town }
@@ -18,6 +20,22 @@ pub fn open_save(saved: Str) -> BrowserTab {
   tab.store(:local, "game", saved)
   tab.visit("/")
   tab.set_frame_rate(2)
+  tab
+}
+
+// A touch screen, which is a phone unless it's given another size.
+pub fn open_touch_screen(
+  address: Str,
+  saved: Str? = none,
+  width: Int = 390,
+  height: Int = 664,
+) -> BrowserTab {
+  tab = open_blank_tab()
+  tab.add_touch_screen()
+  tab.resize(width, height)
+  tab.store(:local, "game", saved)
+  tab.visit(address)
+  tab.set_frame_rate(10)
   tab
 }
 
@@ -100,6 +118,10 @@ pub fn play_week(tab: BrowserTab, claims: [Int]) {
   play_days(tab, claims)
   click_and_watch(tab, "Check nothing tonight")
   click_and_watch(tab, "See the final map")
+}
+
+pub fn saved_game(tab: BrowserTab) -> History {
+  json.decode<History>(tab.stored(:local, "game") else "")
 }
 
 pub fn desk_heading(tab: BrowserTab) -> Text { tab.texts(css(".desk h2")).join(" ") }

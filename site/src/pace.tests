@@ -1,0 +1,85 @@
+// A press can't take a step that the player hasn't had a second to see.
+import test_tabs { BrowserTab, css, wait }
+import ./playing {
+  click_and_watch, desk_heading, faces, open_touch_screen, play_days, print_card, saved_game,
+}
+import ./rules/saves { thursday_in_4242 }
+
+with test_tabs
+
+const with_friends = "/?town=7&friends=comet,lantern"
+
+// Taps the right half of a button, and then whatever is at that spot, or `drift` pixels left of it.
+fn tap_again(tab: BrowserTab, label: Str, gap: Duration, drift: F64 = 0.0, taps: Int = 2) {
+  // At the top of the page, the desk's main button is always at the foot of the screen.
+  tab.scroll_by(css(".map"), 0.0, -2000.0)
+  wait(500ms)
+  button = tab.bounding_box(label)
+  for tap in 0..taps {
+    if tap > 0 { wait(gap) }
+    page = tab.bounding_box(css("html"))
+    x = button.x + button.width * 0.75 - drift * F64(tap)
+    tab.finger_down(css("html"), x - page.x, button.y + button.height / 2.0 - page.y)
+    tab.finger_up()
+  }
+}
+
+test "tapping Print again doesn't show the next person's hand" {
+  set_time_limit(120s)
+  (gap, drift, taps) = each((200ms, 40.0, 2), (550ms, 0.0, 2), (900ms, 0.0, 2), (300ms, 0.0, 3))
+  tab = open_touch_screen(with_friends)
+  tab.tap("Show my cards")
+  wait(2s)
+  tap_again(tab, "Print it face down", gap, drift: drift, taps: taps)
+  expect desk_heading(tab) == "Pass to The Comet"
+  wait(5s)
+  expect desk_heading(tab) == "Pass to The Comet"
+}
+
+test "a tap a second and a half after printing does show it" {
+  set_time_limit(120s)
+  tab = open_touch_screen(with_friends)
+  tab.tap("Show my cards")
+  wait(2s)
+  tap_again(tab, "Print it face down", 1500ms)
+  expect tab.texts(css(".hand .truth"))
+    == ["Puddle Swallows Bicycle", "Sheep Looks Over Gate", "Every Left Sock in Town Gone"]
+}
+
+test "a double tap doesn't pass the next person's evening" {
+  set_time_limit(120s)
+  tab = open_touch_screen(with_friends)
+  tab.set_frame_rate(2)
+  for _ in 0..3 {
+    click_and_watch(tab, "Show my cards")
+    click_and_watch(tab, "Print it face down")
+  }
+
+  tab.set_frame_rate(10)
+  tap_again(tab, "Check nothing tonight", 550ms)
+  wait(2s)
+  expect desk_heading(tab) == "The Comet’s turn to check" and saved_game(tab).moves.size == 4
+}
+
+test "a double tap on Next morning doesn't print my story" {
+  set_time_limit(120s)
+  wednesday_night = thursday_in_4242.replace(`,"sleep"]`, "]")
+  tab = open_touch_screen("/", saved: wednesday_night, width: 1180, height: 820)
+  tap_again(tab, "Next morning", 200ms, drift: 40.0)
+  wait(2s)
+  expect tab.texts(css("[aria-current=date], .desk h2")) == ["Thursday", "Make today’s front page"]
+  expect faces(tab, :bugle).size == 3 and tab.texts(css(".score")) == ["183", "99", "173"]
+}
+
+test "a double tap on See the final map doesn't throw the final edition away" {
+  set_time_limit(120s)
+  tab = open_touch_screen("/", saved: thursday_in_4242)
+  tab.set_frame_rate(2)
+  play_days(tab, [4, 5, 5])
+  click_and_watch(tab, "Check nothing tonight")
+  tab.set_frame_rate(10)
+  tap_again(tab, "See the final map", 600ms)
+  wait(2s)
+  expect tab.is_visible("Final edition") and tab.texts(css(".score")) == ["216", "155", "158"]
+  expect saved_game(tab).seed == 4242 and saved_game(tab).replay().phase == :over
+}
