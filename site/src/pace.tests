@@ -1,8 +1,11 @@
 // A press can't take a step that the player hasn't had a second to see.
+import random
 import test_tabs { BrowserTab, css, wait }
 import ./playing {
   click_and_watch, desk_heading, faces, open_touch_screen, play_days, print_card, saved_game,
 }
+import ./rules/game { day_names }
+import ./rules/paper { Paper }
 import ./rules/saves { thursday_in_4242 }
 
 with test_tabs
@@ -49,13 +52,11 @@ test "a tap a second and a half after printing does show it" {
 test "a double tap doesn't pass the next person's evening" {
   set_time_limit(120s)
   tab = open_touch_screen(with_friends)
-  tab.set_frame_rate(2)
   for _ in 0..3 {
     click_and_watch(tab, "Show my cards")
     click_and_watch(tab, "Print it face down")
   }
 
-  tab.set_frame_rate(10)
   tap_again(tab, "Check nothing tonight", 550ms)
   wait(2s)
   expect desk_heading(tab) == "The Comet’s turn to check" and saved_game(tab).moves.size == 4
@@ -74,12 +75,55 @@ test "a double tap on Next morning doesn't print my story" {
 test "a double tap on See the final map doesn't throw the final edition away" {
   set_time_limit(120s)
   tab = open_touch_screen("/", saved: thursday_in_4242)
-  tab.set_frame_rate(2)
   play_days(tab, [4, 5, 5])
   click_and_watch(tab, "Check nothing tonight")
-  tab.set_frame_rate(10)
   tap_again(tab, "See the final map", 600ms)
   wait(2s)
   expect tab.is_visible("Final edition") and tab.texts(css(".score")) == ["216", "155", "158"]
   expect saved_game(tab).seed == 4242 and saved_game(tab).replay().phase == :over
+}
+
+type Way = mouse | finger | enter | space | screen_reader
+
+fn press(tab: BrowserTab, button: Str, way: Way) {
+  match way {
+    :mouse => tab.click(button)
+    :finger => tab.tap(button)
+    :enter => tab.press_in(button, "enter")
+    :space => tab.press_in(button, "space")
+    :screen_reader => tab.fire_event(button, "click")
+  }
+}
+
+// What a press that counts would change: the save, or whether a hand is showing.
+fn progress(tab: BrowserTab) -> (Text?, Int) {
+  (tab.stored(:local, "game"), tab.count(css(".hand")))
+}
+
+// Every button of the desk that's on offer, but for those that choose or look and do no more.
+fn step_buttons(tab: BrowserTab) -> List<Text> {
+  labels = tab.texts(css(".desk button:not([aria-pressed], [aria-label])"))
+  checks = Paper.all.flat_map(paper => day_names.map(day => "Check {paper.title}’s {day} story"))
+  labels.filter(label => label != "Turn over every card")
+    + checks.filter(label => tab.count(css("button[aria-label='{label}']:enabled")) > 0)
+}
+
+test "all week, a press counts only once the last one's answer has shown for a second" {
+  set_time_limit(5m)
+  (seed, names) = each((3, ""), (7, "comet,lantern"))
+  tab = open_touch_screen("/?town={seed}&friends={names}")
+  var rng = random.new(seed), towns_finished = 0
+  while towns_finished == 0 or saved_game(tab).moves.is_empty() {
+    if tab.is_visible("Final edition") { towns_finished += 1 }
+    before = progress(tab)
+    button = rng.choice(step_buttons(tab)) else panic("the desk has nothing to press")
+    press(tab, button, Way.all[rng.below(Way.all.size)])
+    after = progress(tab)
+    expect after != before
+
+    wait(Duration.from_ms(rng.between(0, 999)))
+    for hasty in step_buttons(tab) { press(tab, hasty, Way.all[rng.below(Way.all.size)]) }
+    wait(3s)
+    expect progress(tab) == after
+  }
 }

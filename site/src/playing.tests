@@ -35,7 +35,7 @@ pub fn open_touch_screen(
   tab.resize(width, height)
   tab.store(:local, "game", saved)
   tab.visit(address)
-  tab.set_frame_rate(10)
+  tab.set_frame_rate(2)
   tab
 }
 
