@@ -50,4 +50,16 @@ await withTab(async (tab) => {
     await showCards(tab);
     assert.equal((await tab.texts(".hand .truth"))[0], "Puddle Swallows Bicycle");
   }
+
+  // The answer takes two seconds to draw, so a tap half a second after that is still too soon.
+  const print = await mainButton(tab);
+  await tab.run(() => {
+    const dawdle = () => { for (const end = performance.now() + 2000; performance.now() < end; ); };
+    addEventListener("click", () => requestAnimationFrame(dawdle), { once: true });
+  });
+  const start = Date.now() / 1000;
+  await Promise.all([tap(tab, print, start), sleep(2500)]);
+  await tap(tab, print, start + 2.5);
+  await sleep(2000);
+  assert.deepEqual(await tab.texts(".desk h2"), ["Pass to The Lantern"]);
 });

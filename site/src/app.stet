@@ -6,6 +6,7 @@ import ./desk/desk { Desk }
 import ./draft
 import ./help { Help }
 import ./map/town_map { TownMap }
+import ./pace
 import ./players { Players }
 import ./rules/friends { Friends }
 import ./rules/game { day_names }
@@ -17,7 +18,7 @@ import ./sound
 claim never uses Storage.set except [session.save, sound.toggle]
 
 view Page() {
-  <div class="page light">
+  <div class="page light" on.pointerdown={pace.note_pointer_down(event)}>
     <Masthead/>
     <main>
       <TownMap/>

@@ -2,9 +2,10 @@
 import random
 import test_tabs { BrowserTab, css, wait }
 import ./playing {
-  click_and_watch, desk_heading, faces, open_touch_screen, play_days, print_card, saved_game,
+  click_and_watch, desk_heading, faces, hold, open_touch_screen, play_days, print_card, saved_game,
 }
-import ./rules/game { day_names }
+import ./rules/fixtures { save_after }
+import ./rules/game { Edition, day_names }
 import ./rules/paper { Paper }
 import ./rules/saves { thursday_in_4242 }
 
@@ -126,4 +127,70 @@ test "all week, a press counts only once the last one's answer has shown for a s
     wait(3s)
     expect progress(tab) == after
   }
+}
+
+fn is_unready(tab: BrowserTab, label: Str) -> Bool {
+  tab.attribute(label, "aria-disabled") == "true"
+}
+
+test "the desk's buttons look unready for a second, and then a press counts" {
+  set_time_limit(120s)
+  tab = open_touch_screen("/", saved: save_after(19, 7))
+  expect not is_unready(tab, "See the final map")
+  tab.tap("See the final map")
+  wait(990ms)
+  expect is_unready(tab, "Replay this town") and is_unready(tab, "Play a new town")
+  expect not is_unready(tab, "Turn over every card") and not is_unready(tab, "New town")
+  wait(250ms)
+  expect not is_unready(tab, "Replay this town") and not is_unready(tab, "Play a new town")
+  tab.tap("Replay this town")
+  expect saved_game(tab).moves.is_empty()
+}
+
+test "a town that's started from the masthead makes the desk wait too" {
+  set_time_limit(120s)
+  tab = open_touch_screen(with_friends)
+  for label in each<List<Text>>(["New town"], ["Players", "Start a new town"]) { tab.tap(label) }
+  wait(900ms)
+  tab.tap("Show my cards")
+  wait(2s)
+  expect desk_heading(tab) == "Pass to The Bugle" and not tab.is_visible("Old Prattle")
+}
+
+test "a press that begins too soon doesn't count, however long it's held" {
+  set_time_limit(120s)
+  tab = open_touch_screen(with_friends)
+  tab.tap("Show my cards")
+  wait(800ms)
+  match each("mouse", "finger", "enter", "space") {
+    "mouse" => {
+      tab.hover("Print it face down")
+      tab.pointer_down()
+      wait(2s)
+      tab.pointer_up()
+    }
+    "finger" => {
+      tab.finger_down("Print it face down", 20.0, 20.0)
+      wait(450ms)
+      tab.finger_up()
+    }
+    key => hold(tab, "Print it face down", key)
+  }
+
+  wait(2s)
+  expect desk_heading(tab) == "Make today’s front page"
+  tab.tap("Print it face down")
+  expect desk_heading(tab) == "Pass to The Comet"
+}
+
+test "choosing a card, a claim or a doorstep never waits, even where the last button was" {
+  set_time_limit(120s)
+  tab = open_touch_screen(with_friends, height: 740)
+  tap_again(tab, "Show my cards", 200ms)
+  tab.tap("Claim 5 stars")
+  tab.type("Doorstep", "Cobb")
+  expect is_unready(tab, "Print it face down")
+  wait(1500ms)
+  tab.tap("Print it face down")
+  expect saved_game(tab).moves == [:print(Edition { subject: 6, claimed: 5, doorstep: 9 })]
 }

@@ -1,4 +1,6 @@
 // Small views that several parts of the page share.
+import ./draft
+import ./pace
 import ./rules/cards { Level }
 import ./rules/moves { Move }
 import ./session
@@ -18,6 +20,29 @@ pub view DeskHeading(children: view()) {
   <h2 tabindex="-1" autofocus>children()</h2>
 }
 
+pub type Step = make(Move) | lift_cover | replay | new_town
+
+fn take_step(step: Step) {
+  match step {
+    :make(move) => session.make(move)
+    :lift_cover => draft.lift_cover()
+    :replay => session.start(session.game.seed, session.game.friends)
+    :new_town => session.start_new_town(session.game.friends)
+  }
+}
+
+// While it's unready it can still take the focus, so that a quick Tab doesn't go past it.
+pub view StepButton(step: Step, children: view(), ...button) {
+  <button
+    aria-disabled={not pace.is_ready}
+    on.keydown={pace.stop_early_space(event)}
+    on.click={if pace.counts(event) { take_step(step) }}
+    ...
+  >
+    children()
+  </button>
+}
+
 pub view MoveButton(move: Move, children: view()) {
-  <button class="move primary" on.click={session.make(move)}>children()</button>
+  <StepButton class="move primary" step={:make(move)}>children()</StepButton>
 }

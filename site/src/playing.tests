@@ -98,6 +98,7 @@ pub fn open_with_big_lie() -> BrowserTab {
   tab
 }
 
+// Waits for the desk to be ready again, and for any gossip or corrections to finish.
 pub fn click_and_watch(tab: BrowserTab, label: Str) {
   tab.click(label)
   wait(4s)
@@ -157,7 +158,7 @@ pub fn tip(tab: BrowserTab, paper: Paper, day: Day) -> Text {
 
 // Lifts the cover, and drafts the card at this place in the hand, counting from 1.
 pub fn draft_card(tab: BrowserTab, place: Int, stars: Int, doorstep: Str) {
-  tab.click("Show my cards")
+  click_and_watch(tab, "Show my cards")
   tab.click(css(".hand button:nth-child({place})"))
   tab.click("Claim {stars.with_noun("star", "stars")}")
   tab.type("Doorstep", doorstep)

@@ -52,7 +52,7 @@ fn expect_secrets_kept(tab: BrowserTab, game: Game, asker: Paper?) {
 
 fn take_turn(tab: BrowserTab, game: Game, edit rng: Rng) {
   if game.phase == :printing {
-    tab.click("Show my cards")
+    click_and_watch(tab, "Show my cards")
     tab.click(css(".hand button:nth-child({rng.between(1, 3)})"))
     tab.click("Claim {rng.between(2, 4)} stars")
     expect_secrets_kept(tab, game, game.player())

@@ -89,7 +89,7 @@ test "with friends, the scoreboard says who's a person, and whose turn it is" {
   expect tab.texts(editors) == ["A person Their turn", "Vesper Crake, computer", "A person"]
   print_card(tab, 1, 5, "Cobb")
   expect tab.texts(editors) == ["A person", "Vesper Crake, computer", "A person Their turn"]
-  tab.click("Show my cards")
+  click_and_watch(tab, "Show my cards")
   tab.click("Print it face down")
   expect not tab.is_visible("Their turn")
   wait(4s)

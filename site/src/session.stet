@@ -4,6 +4,7 @@ import router
 import storage
 import widgets/dialog
 import ./draft
+import ./pace
 import ./rules/couriers { Courier, couriers_between }
 import ./rules/friends { Friends }
 import ./rules/moves { History, Move, play }
@@ -125,6 +126,7 @@ fn sound_arrivals() {
 }
 
 fn move_on() {
+  pace.pause()
   draft.clear()
   spotlight.clear()
   travel()

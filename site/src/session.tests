@@ -201,7 +201,7 @@ test "the same town with other players is another game, and the question leads b
   is_alone = each(true, false)
   tab.visit(if is_alone { "/?town=7" } else { "/?town=7&friends=comet" })
   expect coins(tab) == [10, 10, 10] and tab.is_visible("Show my cards") != is_alone
-  if not is_alone { tab.click("Show my cards") }
+  if not is_alone { click_and_watch(tab, "Show my cards") }
   tab.click("Print it face down")
   question = tab.texts(css("dialog p")).join(" ")
   click_and_watch(tab, "Keep it")

@@ -1,6 +1,6 @@
 // The evening's desk, where the player may pay to check a rival's story.
 import icons { Icon }
-import ../parts { DeskHeading, MoveButton }
+import ../parts { DeskHeading, MoveButton, StepButton }
 import ../rules/game { day_names }
 import ../rules/standing { check_fee, purse }
 import ../rules/story { Story }
@@ -60,16 +60,16 @@ view Suspect(position: Size, printed: Story) {
           <span class="false">" More big claims than big cards!"</span>
         }
       </p>
-      <button
+      <StepButton
         class="small outlined"
         aria-label="Check {printed.paper.title}’s {day_names[printed.day]} story"
         disabled={not session.game.can_check(session.player, position)}
         on.focus={spotlight.point_at(position)}
         on.blur={spotlight.clear()}
-        on.click={session.make(:check(position))}
+        step={:make(:check(position))}
       >
         <Icon name={icons.search}/> "Check"
-      </button>
+      </StepButton>
     </div>
   </Clipping>
 }

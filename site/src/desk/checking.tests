@@ -141,6 +141,7 @@ test "friends check in turn, and each sees the verdicts so far" {
   expect suspects(tab) == ["The Lantern, Monday ★★", "The Bugle, Monday ★★★★★"]
 
   // However long the Lantern takes, the correction waits at the doorstep.
+  wait(2s)
   click_and_watch(tab, "Check The Bugle’s Monday story")
   expect desk_heading(tab) == "The Lantern’s turn to check" and coins(tab) == [19, 25, 23]
   expect tab.has_text(css(".clipping.comet"), "Cleared The Bugle checked it.")
@@ -152,7 +153,7 @@ test "friends check in turn, and each sees the verdicts so far" {
   ]
   expect tab.is_visible("There’s nothing left to check.") and suspects(tab).is_empty()
   click_and_watch(tab, "Check nothing tonight")
-  tab.click("Next morning")
+  click_and_watch(tab, "Next morning")
   expect tab.texts(css(".score")) == ["22", "70", "41"]
   expect tab.texts(css(".paper.bugle li"))[2] == "10 burned"
 
@@ -165,7 +166,7 @@ test "friends check in turn, and each sees the verdicts so far" {
 fn pass_day(tab: BrowserTab, order: [Paper]) {
   for paper in order {
     expect desk_heading(tab) == "Pass to {paper.title}"
-    tab.click("Show my cards")
+    click_and_watch(tab, "Show my cards")
     click_and_watch(tab, "Print it face down")
   }
 
@@ -174,7 +175,7 @@ fn pass_day(tab: BrowserTab, order: [Paper]) {
     click_and_watch(tab, "Check nothing tonight")
   }
 
-  tab.click("Next morning")
+  click_and_watch(tab, "Next morning")
 }
 
 test "a computer prints and checks after both people, with no cover" {
@@ -187,7 +188,7 @@ test "a computer prints and checks after both people, with no cover" {
   click_and_watch(tab, "Check nothing tonight")
   expect tab.has_text(css(".clipping.bugle"), "Exposed The Lantern checked it.")
   expect coins(tab) == [29, 25, 13]
-  tab.click("Next morning")
+  click_and_watch(tab, "Next morning")
   pass_day(tab, [:comet, :bugle])
   expect desk_heading(tab) == "Pass to The Bugle"
 }
@@ -203,7 +204,7 @@ test "a double click or a held key doesn't take the next person's turn to check"
     expect tab.is_focused(css(".desk h2"))
   }
 
-  wait(1s)
+  wait(2s)
   expect desk_heading(tab) == "The Comet’s turn to check"
   click_and_watch(tab, "Check nothing tonight")
   click_and_watch(tab, "Check nothing tonight")

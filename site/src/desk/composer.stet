@@ -1,4 +1,5 @@
-// The morning's desk, where the player picks a card, a claim and a doorstep.
+// The morning's desk, where the player picks a card, a claim and a doorstep. Choosing never waits,
+// so the cards and claims turn off Stet's own guard against a double press.
 import ../draft
 import ../parts { DeskHeading, MoveButton, Stars }
 import ../rules/cards { levels }
@@ -42,6 +43,7 @@ view Hand(page: Story) {
         <button
           class="plain"
           aria-pressed={card.subject == page.subject()}
+          data-allow-double-press=""
           on.click={draft.choose_card(card)}
         >
           <Stars level={card.truth}/>
@@ -63,6 +65,7 @@ view Claim(page: Story) {
           class.lie={level > page.truth()}
           aria-label="Claim {level.with_noun("star", "stars")}"
           aria-pressed={level == page.claimed}
+          data-allow-double-press=""
           on.click={draft.choose_claim(level)}
         >
           <Stars level={level} truth={page.truth()}/>

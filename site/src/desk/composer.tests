@@ -46,7 +46,7 @@ test "the readers promised leave out those whom last night's correction will get
   set_time_limit(120s)
   tab = open_with_big_lie()
   click_and_watch(tab, "Check nothing tonight")
-  tab.click("Next morning")
+  click_and_watch(tab, "Next morning")
 
   // This is a true four. Its last lane is run on Wednesday, by when four of those houses are
   // burned.

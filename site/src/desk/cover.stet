@@ -1,6 +1,5 @@
 // What the desk shows while the screen is passed from one friend to the next.
-import ../draft
-import ../parts { DeskHeading }
+import ../parts { DeskHeading, StepButton }
 import ../session
 import ./newsstand { Clipping }
 
@@ -13,5 +12,7 @@ pub view Cover() {
     if printed.day != session.game.day { continue }
     <Clipping printed={printed}><p>"Printed face down"</p></Clipping>
   }
-  <footer><button class="primary" on.click={draft.lift_cover()}>"Show my cards"</button></footer>
+  <footer>
+    <StepButton class="primary" step={:lift_cover}>"Show my cards"</StepButton>
+  </footer>
 }

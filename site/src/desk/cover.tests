@@ -66,12 +66,13 @@ test "under the cover, the map has no trail, and its keyboard starts at no draft
     tab.focus(css("#town"))
     first_house = "{invent_town(7).households[0].name}:"
     expect tab.texts(css(".caption b")) == [first_house]
-    tab.click("Show my cards")
+    click_and_watch(tab, "Show my cards")
     expect rings(tab) > 0
     tab.tap(css("#town"))
     expect tab.count(css(".caption b")) == 1
     tab.tap("Print it face down")
     expect tab.count(css(".caption b")) == 0
+    wait(1s)
   }
 }
 
@@ -81,14 +82,15 @@ test "a double click or a held key doesn't lift the next cover, or print unseen"
   (width, height) = each((1280, 800), (390, 700))
   tab.resize(width, height)
   tab.double_click("Show my cards")
-  wait(1s)
+  wait(2s)
   expect coins(tab) == [10, 10, 10]
   tab.double_click("Print it face down")
-  wait(1s)
+  wait(2s)
   expect is_covered_for(tab, :comet) and coins(tab) == [11, 10, 10]
 
   key = each("enter", "space")
   hold(tab, "Show my cards", key)
+  wait(2s)
   expect coins(tab) == [11, 10, 10]
   hold(tab, "Print it face down", key)
   expect is_covered_for(tab, :lantern) and tab.is_focused(css(".desk h2"))
@@ -97,10 +99,10 @@ test "a double click or a held key doesn't lift the next cover, or print unseen"
 test "a friend whom nobody will buy from still gets a turn, is told why, and passes" {
   set_time_limit(120s)
   tab = open_save(json.encode(week_of_lies(0)))
-  tab.click("Show my cards")
+  click_and_watch(tab, "Show my cards")
   click_and_watch(tab, css(".desk footer button"))
   expect is_covered_for(tab, :bugle)
-  tab.click("Show my cards")
+  click_and_watch(tab, "Show my cards")
   expect tab.has_text(css(".desk"), "will take the Bugle now.")
   tab.click("Leave the presses cold")
   expect is_covered_for(tab, :comet)

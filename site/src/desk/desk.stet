@@ -13,8 +13,7 @@ pub view Desk() {
     match session.game.phase {
       :printing => if draft.is_covered { <Cover/> } else { <Composer/> }
       :spreading(_) => <Newsstand/>
-      // Each turn has controls of its own, so a double click can't go on to press the next
-      // person's.
+      // Each turn has a desk of its own, which starts with the focus on its heading.
       :checking => <Checking key={session.player}/>
       :correcting(_) | :resting => <Verdicts/>
       :over => <Finale/>

@@ -1,5 +1,5 @@
 // The desk at the end of the week.
-import ../parts { DeskHeading }
+import ../parts { DeskHeading, StepButton }
 import ../rules/headlines { headline }
 import ../rules/paper { titles }
 import ../rules/rivals { temper }
@@ -21,12 +21,8 @@ pub view Finale() {
   </div>
   <button class="outlined" on.click={@is_archive_open = true}>"Turn over every card"</button>
   <footer>
-    <button class="outlined" on.click={session.start(session.game.seed, session.game.friends)}>
-      "Replay this town"
-    </button>
-    <button class="primary" on.click={session.start_new_town(session.game.friends)}>
-      "Play a new town"
-    </button>
+    <StepButton class="outlined" step={:replay}>"Replay this town"</StepButton>
+    <StepButton class="primary" step={:new_town}>"Play a new town"</StepButton>
   </footer>
   if @is_archive_open { <Archive on.close={@is_archive_open = false}/> }
 }
