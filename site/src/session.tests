@@ -1,8 +1,8 @@
 import json
 import test_tabs { BrowserTab, css, open_blank_tab, open_tab, wait }
 import ./playing {
-  click_and_watch, coins, desk_heading, open_town, open_with_big_lie, open_with_friends, play_days,
-  play_week, print_card, within,
+  click_and_watch, coins, desk_heading, open_save, open_town, open_with_big_lie, open_with_friends,
+  play_days, play_week, print_card, saved_game, within,
 }
 import ./rules/fixtures { save_after }
 import ./rules/game { day_names }
@@ -136,6 +136,27 @@ test "an unfinished week that the page isn't playing is replaced only if the pla
   expect week.moves.size == if label.contains("town") { 0 } else { moves + 1 }
   expect tab.texts(css(".score"))
     == standing.standings(week.replay().stories).map(one => "{one.score()}")
+}
+
+test "a tab at the final edition asks before it erases a replay that repeats its moves" {
+  set_time_limit(120s)
+  first = open_save(thursday_in_4242)
+  play_week(first, [4, 5, 5])
+  second = open_tab("/")
+  second.set_frame_rate(2)
+  click_and_watch(second, "Replay this town")
+  play_days(second, [4, 5])
+  second.close()
+  replay = saved_game(first)
+  expect replay.moves.size == 6
+
+  for label in ["Play a new town", "Replay this town", "New town", "Start a new town"] {
+    if label == "Start a new town" { click_and_watch(first, "Players") }
+    click_and_watch(first, label)
+    expect first.texts(css("dialog h2")) == ["Give up your saved week in Long Tattling?"]
+    click_and_watch(first, "Keep it")
+    expect saved_game(first) == replay and first.is_visible("Final edition")
+  }
 }
 
 test "nobody is asked about a save that's finished, not begun, or just behind the page" {
