@@ -159,6 +159,69 @@ test "a tab at the final edition asks before it erases a replay that repeats its
   }
 }
 
+// Says yes to every question, and returns them.
+fn agree_to_all(tab: BrowserTab) -> List<Text> {
+  var questions = List<Text>()
+  while tab.texts(css("dialog.confirm h2")) is [question] {
+    questions.push(question)
+    wait(1s)
+    tab.click(css(".confirm-buttons :is(.primary, .danger)"))
+  }
+
+  questions
+}
+
+test "whatever another tab has saved, the page asks just when an unfinished week would be lost" {
+  set_time_limit(5m)
+  (moves, label) = each(
+    (20, "Play a new town"),
+    (20, "Replay this town"),
+    (20, "Players"),
+    (0, "New town"),
+    (2, "New town"),
+    (0, "Print it face down"),
+    (1, "Check nothing tonight"),
+    (19, "See the final map"),
+  )
+  tab = open_beside(moves, "")
+
+  // That's this week or one in another town, from not begun to finished.
+  for (seed, length) in [(7, 0), (7, 2), (7, 19), (7, 20), (8, 1)] {
+    tab.store(:local, "game", save_after(moves, 7))
+    tab.visit("/")
+    tab.store(:local, "game", save_after(length, seed))
+    other = saved_game(tab)
+    tab.click(label)
+    if label == "Players" { tab.click("Start a new town") }
+    questions = agree_to_all(tab)
+
+    now = saved_game(tab)
+    expect now.moves.size
+      == if label.contains("town") or label == "Players" { 0 } else { moves + 1 }
+    is_kept = now.seed == seed and now.moves.size >= length and now.moves[..length] == other.moves
+    is_lost = 0 < length < 20 and not is_kept
+
+    // Leaving the page's own week is one question, which covers its save too.
+    var expected = List<Text>()
+    is_leaving = label == "New town" and 0 < moves < 20
+    if is_leaving { expected.push("Leave Old Prattle?") }
+    if is_lost and not (is_leaving and seed == 7 and length <= moves) {
+      expected.push("Give up your saved week in {other.replay().town.name}?")
+    }
+
+    expect questions == expected
+  }
+}
+
+test "a yes gives up only the week that was asked about, if another is saved meanwhile" {
+  set_time_limit(120s)
+  (moves, label) = each((2, "Next morning"), (2, "New town"), (20, "Play a new town"))
+  tab = open_beside(moves, save_after(1, 8))
+  click_and_watch(tab, label)
+  tab.store(:local, "game", thursday_in_4242)
+  expect agree_to_all(tab)[1..] == ["Give up your saved week in Long Tattling?"]
+}
+
 test "nobody is asked about a save that's finished, not begun, or just behind the page" {
   set_time_limit(120s)
   (moves, seed) = each((20, 8), (0, 8), (1, 7))
