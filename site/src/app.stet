@@ -8,7 +8,6 @@ import ./help { Help }
 import ./map/town_map { TownMap }
 import ./pace
 import ./players { Players }
-import ./rules/friends { Friends }
 import ./rules/game { day_names }
 import ./scoreboard { Scoreboard }
 import ./session
@@ -48,7 +47,7 @@ view Masthead() {
       <button class="ghost small" on.click={@is_choosing_players = true}>
         <Icon name={icons.users}/>"Players"
       </button>
-      <button class="ghost small" on.click={await leave_town(session.game.friends)}>
+      <button class="ghost small" on.click={session.start_new_town(session.game.friends)}>
         <Icon name={icons.map}/>"New town"
       </button>
       <button
@@ -75,7 +74,7 @@ view Masthead() {
     <Players
       on.confirm={
         @is_choosing_players = false
-        await leave_town(value)
+        session.start_new_town(value)
       }
       on.close={@is_choosing_players = false}
     />
@@ -89,19 +88,4 @@ fn share_town() {
   } else {
     toasts.show("This town is at {link}", duration: 0s)
   }
-}
-
-// `friends` are the players in the next town.
-fn leave_town(friends: Friends) {
-  if session.game.is_unfinished() {
-    is_sure = await dialog.confirm(
-      "Leave {session.town.name}?",
-      detail: "This week’s game will be lost.",
-      accept: "Leave",
-      decline: "Stay",
-    )
-    if not is_sure { return }
-  }
-
-  session.start_new_town(friends)
 }

@@ -61,26 +61,32 @@ pub fn link_to(seed: Int, friends: Friends) -> Text {
 }
 
 // The browser saves one game. After a friend's link, or a move in another tab, that isn't the one
-// on this page, so the player is asked before it's lost.
-fn may_replace_save() -> Bool {
-  @saved.read_again()
-  kept = copy @saved.found else return true
-  if @history.goes_on_from(kept) { return true }
-  week = kept.replay()
-  if not week.is_unfinished() { return true }
-  link = link_to(kept.seed, kept.friends)
-  await dialog.confirm(
-    "Give up your saved week in {week.town.name}?",
-    detail: "This browser saves one game. To go on with that one, open {link}",
-    accept: "Give it up",
-    decline: "Keep it",
-    is_destructive: true,
-  )
+// on this page, so the player is asked before it's lost. `given_up` is a week that they've already
+// agreed to lose.
+fn may_replace_save(next: History, take given_up: History?) -> Bool {
+  // Another tab may save while a question is open, so this looks again after each yes.
+  loop {
+    @saved.read_again()
+    kept = copy @saved.found else return true
+    if next.goes_on_from(kept) or given_up?.goes_on_from(kept) == true { return true }
+    week = kept.replay()
+    if not week.is_unfinished() { return true }
+    link = link_to(kept.seed, kept.friends)
+    is_sure = await dialog.confirm(
+      "Give up your saved week in {week.town.name}?",
+      detail: "This browser saves one game. To go on with that one, open {link}",
+      accept: "Give it up",
+      decline: "Keep it",
+      is_destructive: true,
+    )
+    if not is_sure { return false }
+    given_up = kept
+  }
 }
 
 // Returns false, and changes nothing, if the player would rather keep the game that's saved.
-pub fn save(next: History) -> Bool {
-  if not await may_replace_save() { return false }
+pub fn save(next: History, given_up: History? = none) -> Bool {
+  if not await may_replace_save(next, given_up) { return false }
   @history = next
   @saved.set(next)
   true
@@ -89,7 +95,19 @@ pub fn save(next: History) -> Bool {
 pub action start(seed: Int, friends: Friends) {
   skip if running
 
-  if not await save(History { seed, friends }) { return }
+  var given_up: History? = none
+  if @game.is_unfinished() {
+    is_sure = await dialog.confirm(
+      "Leave {@town.name}?",
+      detail: "This week’s game will be lost.",
+      accept: "Leave",
+      decline: "Stay",
+    )
+    if not is_sure { return }
+    given_up = @history
+  }
+
+  if not await save(History { seed, friends }, given_up: given_up) { return }
 
   // If the address still named another game, a reload would go back there.
   if seed != @game.seed or friends != @game.friends { router.replace("/") }
