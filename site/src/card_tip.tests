@@ -1,5 +1,6 @@
-import test_tabs { BrowserTab, css, role, wait }
-import ./playing { open_touch_screen }
+import test_tabs { BoundingBox, BrowserTab, css, role, wait }
+import ./playing { open_save, open_touch_screen }
+import ./rules/fixtures { save_after }
 import ./rules/game { Day }
 import ./rules/paper { Paper }
 import ./rules/saves { thursday_in_4242 }
@@ -22,4 +23,71 @@ test "on a phone, a tap shows a card's tip until the next tap" {
   expect tips(tab) == ["Tuesday: “Goose Holds High Street Hostage”, 28 readers, not checked"]
   tab.tap(css("h1"))
   expect tips(tab).is_empty() and tab.stored(:local, "game") == thursday_in_4242
+}
+
+type Way = mouse | keyboard | finger
+
+fn open_tip(tab: BrowserTab, paper: Paper, day: Day, way: Way) {
+  target = card(paper, day)
+  match way {
+    :mouse => {
+      // A scroll hides the tip, so the card is brought into view first.
+      tab.hover(target)
+      wait(500ms)
+      tab.hover(card(paper, if day == 0 { 1 } else { 0 }))
+      tab.hover(target)
+    }
+    :keyboard => {
+      tab.press_in(target, "shift+tab")
+      tab.press("tab")
+    }
+    :finger => tab.tap(target)
+  }
+
+  wait(500ms)
+}
+
+fn is_on_screen(box: BoundingBox, width: Int, height: Int) -> Bool {
+  0.0 <= box.x <= F64(width) - box.width and 0.0 <= box.y <= F64(height) - box.height
+}
+
+test "however a card is asked, its one tip is what's read aloud, and is all on the screen" {
+  set_time_limit(5m)
+  (way, width, height) = each(
+    (Way.mouse, 1280, 800),
+    (Way.keyboard, 390, 664),
+    (Way.finger, 320, 568),
+    (Way.finger, 844, 390),
+    (Way.finger, 1180, 820),
+  )
+  saved = save_after(19, 7)
+  tab = if way == :finger { open_touch_screen("/", saved: saved) } else { open_save(saved) }
+  tab.resize(width, height)
+  for paper in Paper.all {
+    for day in [0, 2, 5] {
+      open_tip(tab, paper, day, way)
+      expect tips(tab) == [tab.name_of(card(paper, day))]
+      expect is_on_screen(tab.bounding_box(role(:tooltip)), width, height)
+    }
+  }
+}
+
+test "a mouse's or the keyboard's tip goes when they move on, or at a press, a key or a scroll" {
+  set_time_limit(120s)
+  tab = open_save(thursday_in_4242)
+  tab.resize(800, 700)
+  way = each(Way.mouse, Way.keyboard)
+  open_tip(tab, :lantern, 2, way)
+  if way == :mouse { tab.hover(role(:tooltip)) }
+  wait(2s)
+  expect tips(tab).size == 1
+  match each("move on", "press", "escape", "scroll") {
+    "move on" => if way == :mouse { tab.hover(css(".bugle h2")) } else { tab.focus("Share") }
+    "press" => tab.click(card(:lantern, 2))
+    "escape" => tab.press("escape")
+    else => tab.scroll_by(card(:lantern, 2), 0.0, -40.0)
+  }
+
+  wait(1s)
+  expect tips(tab).is_empty()
 }
