@@ -1,5 +1,5 @@
 import test_tabs { BoundingBox, BrowserTab, css, role, wait }
-import ./playing { open_save, open_touch_screen }
+import ./playing { open_save, open_touch_screen, open_town }
 import ./rules/fixtures { save_after }
 import ./rules/game { Day }
 import ./rules/paper { Paper }
@@ -90,4 +90,19 @@ test "a mouse's or the keyboard's tip goes when they move on, or at a press, a k
 
   wait(1s)
   expect tips(tab).is_empty()
+}
+
+test "a tip that's left open counts the readers as they come" {
+  set_time_limit(120s)
+  tab = open_town(7)
+  tab.type("Doorstep", "Cobb")
+  tab.click("Claim 5 stars")
+  tab.click("Print it face down")
+  wait(500ms)
+  tab.hover(card(:bugle, 0))
+  wait(4s)
+  expect tab.is_visible("Do you believe them?")
+  expect tips(tab) == [
+    "Monday: “Postman Is Spy for Six Nations”, 19 readers, not checked. Really 2 stars: “Letter Arrives a Year Late”",
+  ]
 }
