@@ -7,7 +7,7 @@ import ./rules/saves { thursday_in_4242 }
 
 with test_tabs
 
-fn card(paper: Paper, day: Day) -> Text { css(".paper.{paper.name} button:nth-child({day + 1})") }
+fn card(paper: Paper, day: Day) -> Text { css(".{paper.name} .printed > :nth-child({day + 1})") }
 
 fn tips(tab: BrowserTab) -> List<Text> { tab.texts(role(:tooltip)) }
 
@@ -105,4 +105,31 @@ test "a tip that's left open counts the readers as they come" {
   expect tips(tab) == [
     "Monday: “Postman Is Spy for Six Nations”, 19 readers, not checked. Really 2 stars: “Letter Arrives a Year Late”",
   ]
+}
+
+test "for as long as any card's tip is open, it says what's read aloud" {
+  set_time_limit(5m)
+  (way, paper) =
+    each((Way.mouse, Paper.bugle), (Way.finger, Paper.comet), (Way.keyboard, Paper.lantern))
+  tab = if way == :finger { open_touch_screen("/?town=7") } else { open_town(7) }
+  tab.resize(1280, 1000)
+  tab.click("Claim 5 stars")
+  var changes = 0
+  for day in 0..3 {
+    for label in ["Print it face down", "Check nothing tonight", "Next morning"] {
+      tab.click(label)
+      open_tip(tab, paper, day, way)
+      opened_with = tips(tab)
+      expect opened_with.size == 1
+      for _ in 0..8 {
+        wait(400ms)
+        for words in tips(tab) {
+          expect words == tab.name_of(card(paper, day))
+          if [words] != opened_with { changes += 1 }
+        }
+      }
+    }
+  }
+
+  expect changes > 0
 }
