@@ -3,7 +3,6 @@ import widgets/dialog
 import widgets/toasts
 import widgets/tooltips
 import ./desk/desk { Desk }
-import ./draft
 import ./help { Help }
 import ./map/town_map { TownMap }
 import ./pace
@@ -24,8 +23,7 @@ view Page() {
       <Desk/>
       <Scoreboard/>
     </main>
-    // An open tip keeps its words, which may be a friend's secret, so it goes as the cover returns.
-    <tooltips.Tooltips key={draft.is_covered}/>
+    <tooltips.Tooltips/>
     <toasts.ToastList/>
     <dialog.ConfirmDialog/>
   </div>

@@ -1,4 +1,4 @@
-import test_tabs { BoundingBox, BrowserTab, css, role, wait }
+import test_tabs { BoundingBox, BrowserTab, becomes_true, css, role, wait }
 import ./playing { open_save, open_touch_screen, open_town }
 import ./rules/fixtures { save_after }
 import ./rules/game { Day }
@@ -132,4 +132,27 @@ test "for as long as any card's tip is open, it says what's read aloud" {
   }
 
   expect changes > 0
+}
+
+test "a tapped tip stays on the screen through a scroll, another tap on it, and the evening" {
+  set_time_limit(120s)
+  tab = open_touch_screen("/?town=7")
+  tab.tap("Print it face down")
+  tab.tap(card(:lantern, 0))
+  for happening in ["tap the card", "tap the tip", "scroll", "evening"] {
+    match happening {
+      "tap the card" => tab.tap(card(:lantern, 0))
+      "tap the tip" => tab.tap(role(:tooltip))
+      "scroll" => {
+        tab.finger_down(css(".map"), 20.0, 20.0)
+        tab.finger_move(css(".map"), 20.0, 400.0)
+        tab.finger_up()
+      }
+      else => expect becomes_true(5s, () => tab.is_visible("Do you believe them?"))
+    }
+
+    wait(400ms)
+    expect tips(tab) == [tab.name_of(card(:lantern, 0))]
+    expect is_on_screen(tab.bounding_box(role(:tooltip)), 390, 664)
+  }
 }

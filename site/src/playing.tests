@@ -149,11 +149,9 @@ pub fn red_corners(tab: BrowserTab) -> List<Text> {
   found
 }
 
-// A card's tip, which has to be what's read aloud too.
+// What's read aloud for a card. card_tip.tests has the tests that its tip says the same.
 pub fn tip(tab: BrowserTab, paper: Paper, day: Day) -> Text {
-  card = css(".paper.{paper.name} button:nth-child({day + 1})")
-  expect tab.attribute(card, "data-tip") == tab.name_of(card)
-  tab.name_of(card)
+  tab.name_of(css(".paper.{paper.name} button:nth-child({day + 1})"))
 }
 
 // Lifts the cover, and drafts the card at this place in the hand, counting from 1.

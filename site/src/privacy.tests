@@ -40,7 +40,7 @@ fn expect_secrets_kept(tab: BrowserTab, game: Game, asker: Paper?) {
     expect tab.texts(css(".paper.{paper.name} .was")) == truths
   }
 
-  expect tab.count(css("[data-tip*=Really]")) == known.size
+  expect tab.count(css("[aria-label*=Really], [data-tip*=Really]")) == known.size
   expect tab.count(css(".red-corner"))
     == known.count(story => story.checker is none and not story.is_honest())
 
@@ -123,7 +123,8 @@ test "a tip that's open as its owner prints doesn't stay for the next person" {
   tab.focus("Print it face down")
   way = each("enter", "held space", "screen reader")
   if way == "held space" { tab.key_down("space") }
-  tab.hover(css(".paper.comet button"))
+  card = css(".paper.comet button")
+  if way == "screen reader" and each(true, false) { tab.tap(card) } else { tab.hover(card) }
   wait(1s)
   expect tab.has_text(role(:tooltip), "Really 4 stars")
   match way {

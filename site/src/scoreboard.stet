@@ -1,5 +1,6 @@
 // Each paper's score, and the cards that it has printed.
 import icons { Icon }
+import ./card_tip { CardTip }
 import ./draft
 import ./rules/game { day_names, sunday }
 import ./rules/headlines { headline }
@@ -13,6 +14,13 @@ import ./spotlight
 pub view Scoreboard() {
   <div class="papers">
     for one in session.standings { <PaperPanel one={one}/> }
+    if card_tip.position is some(position) {
+      <CardTip
+        key={position}
+        position={position}
+        words={words_for(session.game.stories[position])}
+      />
+    }
   </div>
 }
 
@@ -64,18 +72,30 @@ fn editor_of(paper: Paper) -> Text {
 // A card shows its claim, and beneath that its real stars, unless they're a secret.
 view PrintedCard(position: Size, printed: Story) {
   live known = reminder(session.game, printed, draft.is_covered)
-  live words = summary(printed) + (@known.map(really) else "")
 
   <button
+    id="card-{position}"
     class="plain"
     class.cleared={printed.is_cleared()}
     class.exposed={printed.is_exposed()}
-    aria-label={@words}
-    data-tip={@words}
-    on.pointerenter={spotlight.point_at(position)}
-    on.focus={spotlight.point_at(position)}
-    on.pointerleave={spotlight.clear()}
-    on.blur={spotlight.clear()}
+    aria-label={words_for(printed)}
+    on.pointerenter={
+      spotlight.point_at(position)
+      card_tip.enter(position, event)
+    }
+    on.focus={
+      spotlight.point_at(position)
+      card_tip.focus(position)
+    }
+    on.pointerup={card_tip.lift(position, event)}
+    on.pointerleave={
+      spotlight.clear()
+      card_tip.leave()
+    }
+    on.blur={
+      spotlight.clear()
+      card_tip.blur()
+    }
   >
     <span class="claim">
       "{printed.claimed}"
@@ -88,6 +108,11 @@ view PrintedCard(position: Size, printed: Story) {
       if known.is_standing_lie { <span class="red-corner"></span> }
     }
   </button>
+}
+
+// What's read aloud for a card, and what its tip says.
+fn words_for(printed: Story) -> Text {
+  summary(printed) + (reminder(session.game, printed, draft.is_covered).map(really) else "")
 }
 
 fn summary(printed: Story) -> Text {

@@ -3,6 +3,7 @@ import browser
 import router
 import storage
 import widgets/dialog
+import ./card_tip
 import ./draft
 import ./pace
 import ./rules/couriers { Courier, couriers_between }
@@ -147,6 +148,7 @@ fn move_on() {
   pace.pause()
   draft.clear()
   spotlight.clear()
+  card_tip.close()
   travel()
 }
 

@@ -1,0 +1,1 @@
+.card-tip { display: contents; }
