@@ -64,3 +64,7 @@ main {
   h1 { font-size: 1.7rem; }
   header { margin-bottom: 10px; }
 }
+
+@media (forced-colors: active) {
+  li[aria-current="date"] { forced-color-adjust: none; background: CanvasText; color: Canvas; }
+}

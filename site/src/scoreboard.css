@@ -100,3 +100,18 @@ button small { color: inherit; font-size: 0.7rem; }
 }
 
 @keyframes lay-down { from { opacity: 0; translate: 0 -14px; rotate: -12deg; } }
+
+/* These colors carry meaning, so they outlast a high-contrast theme, as the map's own do. */
+@media (forced-colors: active) {
+  .red-corner, .paper { forced-color-adjust: none; }
+  .paper > * { forced-color-adjust: auto; }
+
+  .paper {
+    padding-top: 2px;
+    border-color: var(--paper) CanvasText CanvasText;
+    border-top-width: 10px;
+    outline-color: CanvasText;
+    background: Canvas;
+    color: CanvasText;
+  }
+}

@@ -115,3 +115,15 @@ h3 { margin: 0 0 8px; font-size: 0.95rem; font-style: italic; font-weight: 400; 
   .front-page { min-height: 104px; }
   .figures { padding: 2px 0; }
 }
+
+/* What's chosen takes both of the theme's colors, since half of a pair may not show on the other. */
+@media (forced-colors: active) {
+  .hand button[aria-pressed="true"], .claims button.plain[aria-pressed="true"] {
+    forced-color-adjust: none;
+    border-color: Highlight;
+    background: Highlight;
+    box-shadow: none;
+    color: HighlightText;
+    --invented: HighlightText;
+  }
+}
