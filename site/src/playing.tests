@@ -176,6 +176,28 @@ pub fn open_evening_with_friends(names: Str = "comet,lantern") -> BrowserTab {
   tab
 }
 
+// Each of three friends prints their first card as three stars from Cobb.
+pub fn print_threes(tab: BrowserTab) {
+  for _ in 0..3 { print_card(tab, 1, 3, "Cobb") }
+}
+
+// None of three friends checks, which leaves the page at night.
+pub fn check_nothing(tab: BrowserTab) {
+  for _ in 0..3 { click_and_watch(tab, "Check nothing tonight") }
+}
+
+// Three friends print threes for this many days, and nobody checks. It's left on the last night.
+pub fn open_after_threes(days: Int) -> BrowserTab {
+  tab = open_with_friends()
+  for day in 0..days {
+    if day > 0 { click_and_watch(tab, "Next morning") }
+    print_threes(tab)
+    check_nothing(tab)
+  }
+
+  tab
+}
+
 // Holds a key down on a control for three seconds.
 pub fn hold(tab: BrowserTab, label: Str, key: Str) {
   tab.focus(label)

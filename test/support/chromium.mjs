@@ -1,5 +1,5 @@
-// Opens the built site in Chromium, for what a page test can't set up: a slow processor, and
-// high-contrast colors.
+// Opens the built site in Chromium, for what a page test can't set up: a slow processor,
+// high-contrast colors, and a clipboard that refuses.
 import { spawn } from "node:child_process";
 import { once } from "node:events";
 import { mkdtemp, readFile, rm } from "node:fs/promises";

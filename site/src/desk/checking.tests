@@ -1,7 +1,8 @@
 import test_tabs { BrowserTab, css, wait }
 import ../playing {
   click_and_watch, click_map, coins, colors_by_house, desk_heading, hold, open_evening_with_friends,
-  open_save, open_town, open_with_big_lie, place_of, play_days, within,
+  check_nothing, open_after_threes, print_threes, open_save, open_town, open_with_big_lie, place_of,
+  play_days, within,
 }
 import ../rules/fixtures { save_after }
 import ../rules/friends { Friends }
@@ -231,4 +232,34 @@ test "on a phone, a check from the foot of a long list brings its verdict into v
   (map, verdict) = (tab.bounding_box(css(".map-and-caption")), tab.bounding_box(css(".finding")))
   expect tab.bounding_box(css(".desk h2")).y >= map.y + map.height
   expect verdict.y + verdict.height <= tab.bounding_box(css(".desk footer")).y
+}
+
+test "the desk says when a paper has more big claims than big cards" {
+  set_time_limit(120s)
+  tab = open_after_threes(2)
+  click_and_watch(tab, "Next morning")
+  print_threes(tab)
+  expect tab.texts(css(".evidence p"))[0]
+    == "25% doubt, as a rule of thumb. A correction could reach 19 readers."
+  check_nothing(tab)
+  click_and_watch(tab, "Next morning")
+  print_threes(tab)
+  expect tab.texts(css(".evidence p"))[0]
+    == "65% doubt, as a rule of thumb. A correction could reach 19 readers. More big claims than big cards!"
+}
+
+test "a quiet night says how far an earlier correction has got" {
+  set_time_limit(120s)
+  tab = open_with_big_lie()
+  click_and_watch(tab, "Check nothing tonight")
+  expect tab.has_text(css(".clipping.bugle"), "Exposed The Lantern checked it.")
+  for reached in [30, 41] {
+    for label in ["Next morning", "Claim 1 star", "Print it face down", "Check nothing tonight"] {
+      click_and_watch(tab, label)
+    }
+
+    expect desk_heading(tab) == "A quiet night"
+    expect tab.texts(css(".earlier"))
+      == ["The Bugle, Monday. The correction has reached {reached} of 41 readers."]
+  }
 }

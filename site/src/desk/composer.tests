@@ -1,7 +1,7 @@
 import test_tabs { css }
 import ../playing {
   click_and_watch, click_map, colors_by_house, open_town, open_with_big_lie, open_with_friends,
-  place_of, within,
+  place_of, print_card, within,
 }
 import ../rules/paper { Paper }
 import ../rules/point { Point }
@@ -75,4 +75,23 @@ test "with friends, a draft shows doubt only if a computer is playing, as a rule
   tab = open_with_friends(names: names)
   tab.click("Show my cards")
   expect tab.texts(css(".figures")) == [figures]
+}
+
+test "a draft warns when rivals can count that its claim is one too many" {
+  set_time_limit(120s)
+  tab = open_with_friends(names: "comet")
+  print_card(tab, 1, 5, "Cobb")
+  print_card(tab, 1, 5, "Umber")
+  for label in ["Check nothing tonight", "Check nothing tonight", "Next morning", "Show my cards"] {
+    click_and_watch(tab, label)
+  }
+
+  warning = " Rivals can count that your deck hasn’t this many big stories."
+  expect tab.texts(css(".nameplate")) == ["The Comet"]
+  tab.click("Claim 5 stars")
+  advice = tab.texts(css(".advice"))[0]
+  expect tab.texts(css(".figures dd"))[1] == "75%" and advice.ends_with(warning)
+  tab.click("Claim 4 stars")
+  expect tab.texts(css(".figures dd"))[1] == "30%"
+  expect tab.texts(css(".advice")) == [advice.replace(warning, "")]
 }

@@ -1,7 +1,7 @@
-import test_tabs { css }
+import test_tabs { css, wait }
 import ../playing {
   click_and_watch, color_on_map, desk_heading, open_save, open_town, open_with_friends, play_days,
-  play_week, print_card,
+  play_week, print_card, check_nothing, open_after_threes,
 }
 import ../rules/fixtures { save_after }
 import ../rules/friends { Friends }
@@ -116,4 +116,48 @@ test "a Bugle that beats a friend is named, and only the computer has a temper" 
   tab.click("Play a new town")
   expect desk_heading(tab) == "Pass to The Bugle"
   expect tab.texts(css(".paper h2 small"))[1..] == ["Vesper Crake, computer", "A person"]
+}
+
+test "after Sunday's gossip, papers that tie share a town that nobody burned" {
+  set_time_limit(5m)
+  tab = open_after_threes(6)
+  tab.click("Next morning")
+  expect tab.texts(css(".desk :is(h2, p)"))
+    == ["Read all about it!", "The presses rest on Sunday, but the gossip doesn’t."]
+  wait(4s)
+  check_nothing(tab)
+  click_and_watch(tab, "See the final map")
+  expect tab.texts(css(".score")) == ["124", "124", "124"]
+  expect tab.texts(css(".paper li:nth-child(2)")) == ["0 loyal", "0 loyal", "0 loyal"]
+  expect tab.texts(css(".outcome h2, .burner")) == [
+    "The Bugle and The Comet and The Lantern share the town",
+    "Nobody burned it. The town still believes every word.",
+  ]
+  expect tab.texts(css(".clipping :is(h3, p)"))[1..] == [
+    "Postman Reads Your Postcards",
+    "The biggest lie that got away fooled 19 readers.",
+    "The truth: Letter Arrives a Year Late",
+  ]
+}
+
+test "two papers can burn the town equally, and an exposed lie isn't one that got away" {
+  set_time_limit(5m)
+  tab = open_after_threes(6)
+  for label in [
+    "Next morning",
+    "Check The Comet’s Tuesday story",
+    "Check The Bugle’s Monday story",
+    "Check nothing tonight",
+    "See the final map",
+  ] {
+    click_and_watch(tab, label)
+  }
+
+  expect tab.texts(css(".score")) == ["114", "114", "154"]
+  expect tab.texts(css(".outcome h2, .burner")) == [
+    "The Lantern wins the town",
+    "The Bugle and The Comet burned it, each losing 10 of 64 households.",
+  ]
+  expect tab.texts(css(".clipping.lantern :is(h3, p)"))[1..3]
+    == ["Film Star Seen at Inn", "The biggest lie that got away fooled 19 readers."]
 }

@@ -59,3 +59,16 @@ test "the arrow keys get to every house, and Enter makes it the doorstep" with t
   tab.press("tab")
   expect tab.has_text(css(".caption"), "A roof shows")
 }
+
+test "an arrow key with Ctrl, Alt or Meta is left to the browser" with test_tabs {
+  tab = open_town(7)
+  tab.focus(css("#town"))
+  expect tab.texts(css(".caption b")) == ["Varga:"]
+  for keys in ["ctrl+down", "alt+down", "meta+down"] {
+    tab.press(keys)
+    expect tab.texts(css(".caption b")) == ["Varga:"]
+  }
+
+  tab.press("down")
+  expect tab.texts(css(".caption b")) == ["Birtle:"]
+}
