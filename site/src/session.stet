@@ -6,34 +6,21 @@ import widgets/dialog
 import ./card_tip
 import ./draft
 import ./pace
-import ./rules/couriers { Courier, couriers_between }
+import ./rules/couriers { couriers_between }
 import ./rules/friends { Friends }
 import ./rules/moves { History, Move, play }
 import ./rules/paper { Paper }
 import ./rules/standing
 import ./sound
 import ./spotlight
+import ./travel
 
 const town_count = 1_000_000
-
-// How long it takes to go along one lane, and how long to pause if nothing is going anywhere.
-const story_time = 750ms
-const correction_time = 1200ms
-const quiet_time = 350ms
-
-// The couriers that are on the lanes, and those that have just got to the end of one.
-pub data Leg {
-  traveling: List<Courier> = [],
-  arrived: List<Courier> = [],
-  start: MonotonicTime? = none,
-  time: Duration = story_time,
-}
 
 live saved = storage.slot("game", History { seed: 0 })
 var history = opening_history()
 
 pub var game = @history.replay()
-pub var leg = Leg {}
 
 pub live town = @game.town
 pub live player = @game.player()
@@ -126,22 +113,8 @@ pub action make(move: Move) {
   if not await save(History { ..@history, moves: @history.moves + [move] }) { return }
   earlier_checks = @game.checked_today.size
   @game = next
-  if move is :print(_) { sound.press() }
-  if move is :check(_) | :check_nothing { sound_verdicts(@game.checked_today[earlier_checks..]) }
+  sound.play_move(move, @game, earlier_checks)
   move_on()
-}
-
-fn sound_verdicts(checked: [Size]) {
-  if checked.any(position => @game.stories[position].is_exposed()) {
-    sound.exposed()
-  } else if not checked.is_empty() {
-    sound.cleared()
-  }
-}
-
-fn sound_arrivals() {
-  first = @leg.arrived.first() else return
-  if first.is_correction { sound.knock() } else { sound.coins(@leg.arrived.size) }
 }
 
 fn move_on() {
@@ -149,33 +122,20 @@ fn move_on() {
   draft.clear()
   spotlight.clear()
   card_tip.close()
-  travel()
+  play_out()
 }
 
-// Plays out the gossip or the corrections. Each step takes effect once its couriers have arrived.
-action travel() {
+// Plays out the gossip or the corrections. Each lane takes effect once its couriers have arrived.
+action play_out() {
   restart if running
 
-  @leg = Leg {}
+  travel.clear()
   while @game.is_under_way() {
     var next = copy @game
     next.advance()
-    set_out(couriers_between(@game.stories, next.stories))
-    await sleep(if @leg.traveling.is_empty() { quiet_time } else { @leg.time })
+    await travel.run_leg(couriers_between(@game.stories, next.stories), @game.phase)
     @game = next
   }
 
-  set_out([])
-}
-
-fn set_out(traveling: List<Courier>) {
-  time = if @game.phase is :correcting(_) { correction_time } else { story_time }
-  @leg = Leg { traveling, arrived: @leg.traveling, start: Clock.monotonic(), time }
-  sound_arrivals()
-}
-
-// How far along their lanes the couriers are, from 0 to 1.
-pub fn progress() -> F64 {
-  start = @leg.start else return 1.0
-  min(F64((Clock.monotonic() - start).ms()) / F64(@leg.time.ms()), 1.0)
+  travel.finish()
 }

@@ -1,6 +1,9 @@
-// The press, the coins and the stamps, all made from plain tones.
+// The press, the coins and the stamps: when each is heard, and the plain tones that make it.
 import browser
 import storage
+import ./rules/couriers { Courier }
+import ./rules/game { Game }
+import ./rules/moves { Move }
 
 live muted = storage.slot("muted", false)
 pub live is_on = not @muted.value
@@ -10,13 +13,34 @@ var audio: AudioContext? = none
 
 pub fn toggle() { @muted.set(@is_on) }
 
-pub fn press() { play([98.0, 73.0, 98.0, 73.0], :square, 0.07) }
-pub fn cleared() { play([392.0, 494.0, 587.0], :triangle, 0.1) }
-pub fn exposed() { play([196.0, 185.0, 175.0, 131.0], :sawtooth, 0.17) }
-pub fn knock() { play([120.0, 110.0], :triangle, 0.09) }
+// `earlier_checks` is how many stories had been checked today before the move, which led to `game`.
+pub fn play_move(move: Move, game: Game, earlier_checks: Size) {
+  if move is :print(_) { press() }
+  if move is :check(_) | :check_nothing {
+    play_verdicts(game, game.checked_today[earlier_checks..])
+  }
+}
+
+fn play_verdicts(game: Game, checked: [Size]) {
+  if checked.any(position => game.stories[position].is_exposed()) {
+    exposed()
+  } else if not checked.is_empty() {
+    cleared()
+  }
+}
+
+pub fn play_arrivals(arrived: [Courier]) {
+  first = arrived.first() else return
+  if first.is_correction { knock() } else { coins(arrived.size) }
+}
+
+fn press() { play([98.0, 73.0, 98.0, 73.0], :square, 0.07) }
+fn cleared() { play([392.0, 494.0, 587.0], :triangle, 0.1) }
+fn exposed() { play([196.0, 185.0, 175.0, 131.0], :sawtooth, 0.17) }
+fn knock() { play([120.0, 110.0], :triangle, 0.09) }
 
 // The more readers have paid, the higher the jingle climbs.
-pub fn coins(count: Size) {
+fn coins(count: Size) {
   notes = [1047.0, 1175.0, 1319.0, 1568.0, 1760.0, 2093.0]
   play(notes[..min(count.ceil_div(4), notes.size)], :sine, 0.05)
 }

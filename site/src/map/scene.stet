@@ -3,6 +3,7 @@ import browser
 import ../rules/town { House, houses, map_height, map_width }
 import ../session
 import ../spotlight
+import ../travel
 import ./buildings { draw_house, draw_windows }
 import ./fires { draw_fires }
 import ./labels { draw_outcome }
@@ -23,7 +24,7 @@ pub fn draw_town(pen: Pen, seconds: F64, darkness: F64) {
     house => draw_fires(pen, session.opinions[house].distrusted, seconds + F64(house)),
   )
   if @lit_trail is some(lit) { draw_pin(pen, session.town, lit, seconds) }
-  draw_traffic(pen, session.progress())
+  draw_traffic(pen, travel.progress())
   if session.game.phase == :over { draw_outcome(pen, session.standings) }
 }
 
@@ -40,8 +41,8 @@ fn draw_night(pen: Pen, darkness: F64) {
 }
 
 fn draw_traffic(pen: Pen, progress: F64) {
-  for courier in session.leg.traveling { draw_courier(pen, session.town, courier, progress) }
-  for courier in session.leg.arrived {
+  for courier in travel.leg.traveling { draw_courier(pen, session.town, courier, progress) }
+  for courier in travel.leg.arrived {
     if not courier.is_correction { draw_payment(pen, session.town, courier, progress) }
   }
 }
