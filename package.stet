@@ -19,6 +19,9 @@ limits site
   only site/src/rules/moves may use site/src/rules/game.Game.print, site/src/rules/game.Game.check
   only site/src/rules/game may use site/src/rules/story.Story.check
 
+  // Only the session saves, so the week that the player is asked about is the one on the page.
+  only site/src/session may use site/src/saving.save
+
   // The desk takes a step only through StepButton, which ignores a press that comes too soon. The
   // masthead can start a town too.
   only site/src/parts may use site/src/session.make, site/src/draft.lift_cover

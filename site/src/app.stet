@@ -2,18 +2,20 @@ import icons { Icon }
 import widgets/dialog
 import widgets/toasts
 import widgets/tooltips
+import ./address
 import ./desk/desk { Desk }
 import ./help { Help }
 import ./map/town_map { TownMap }
 import ./pace
 import ./players { Players }
 import ./rules/game { day_names }
+import ./saving
 import ./scoreboard { Scoreboard }
 import ./session
 import ./sound
 
 // Every control saves the game through the one function that asks before it replaces another week.
-claim never uses Storage.set except [session.save, sound.toggle]
+claim never uses Storage.set except [saving.save, sound.toggle]
 
 view Page() {
   <div class="page light" on.pointerdown={pace.note_pointer_down(event)}>
@@ -80,7 +82,7 @@ view Masthead() {
 }
 
 fn share_town() {
-  link = session.link_to(session.game.seed, session.game.friends)
+  link = address.link_to(session.game.seed, session.game.friends)
   if await Clipboard.write(link) {
     toasts.show("Link copied. It opens this town, with the same cards.")
   } else {

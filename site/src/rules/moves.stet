@@ -25,6 +25,12 @@ pub fn History.replay(self) -> Game {
   game
 }
 
+// The town's name, if the week has begun and isn't over. Unlike a replay, it gives no card away.
+pub fn History.town_if_unfinished(self) -> Text? {
+  week = @replay()
+  if week.is_unfinished() { week.town.name } else { none }
+}
+
 // The same town with different players is a different game.
 pub fn History.starts_like(self, other: History) -> Bool {
   @seed == other.seed and @friends == other.friends
