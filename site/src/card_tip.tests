@@ -1,5 +1,5 @@
 import test_tabs { BoundingBox, BrowserTab, becomes_true, css, role, wait }
-import ./playing { open_save, open_touch_screen, open_town }
+import ./playing { open_save, open_game, phone, open_town }
 import ./rules/fixtures { save_after }
 import ./rules/game { Day }
 import ./rules/paper { Paper }
@@ -13,7 +13,7 @@ fn tips(tab: BrowserTab) -> List<Text> { tab.texts(role(:tooltip)) }
 
 test "on a phone, a tap shows a card's tip until the next tap" {
   set_time_limit(120s)
-  tab = open_touch_screen("/", saved: thursday_in_4242)
+  tab = open_game("/", saved: thursday_in_4242, touch_screen: phone)
   tab.tap(card(:bugle, 1))
   wait(5s)
   expect tips(tab) == [
@@ -25,9 +25,13 @@ test "on a phone, a tap shows a card's tip until the next tap" {
   expect tips(tab).is_empty() and tab.stored(:local, "game") == thursday_in_4242
 }
 
-type Way = mouse | keyboard | finger
+type WayToAsk = mouse | keyboard | finger
 
-fn open_tip(tab: BrowserTab, paper: Paper, day: Day, way: Way) {
+fn touch_screen_for(way: WayToAsk) -> (Int, Int)? {
+  if way == :finger { phone } else { none }
+}
+
+fn open_tip(tab: BrowserTab, paper: Paper, day: Day, way: WayToAsk) {
   target = card(paper, day)
   match way {
     :mouse => {
@@ -54,14 +58,13 @@ fn is_on_screen(box: BoundingBox, width: Int, height: Int) -> Bool {
 test "however a card is asked, its one tip is what's read aloud, and is all on the screen" {
   set_time_limit(5m)
   (way, width, height) = each(
-    (Way.mouse, 1280, 800),
-    (Way.keyboard, 390, 664),
-    (Way.finger, 320, 568),
-    (Way.finger, 844, 390),
-    (Way.finger, 1180, 820),
+    (WayToAsk.mouse, 1280, 800),
+    (WayToAsk.keyboard, 390, 664),
+    (WayToAsk.finger, 320, 568),
+    (WayToAsk.finger, 844, 390),
+    (WayToAsk.finger, 1180, 820),
   )
-  saved = save_after(19, 7)
-  tab = if way == :finger { open_touch_screen("/", saved: saved) } else { open_save(saved) }
+  tab = open_game("/", saved: save_after(19, 7), touch_screen: touch_screen_for(way))
   tab.resize(width, height)
   for paper in Paper.all {
     for day in [0, 2, 5] {
@@ -76,7 +79,7 @@ test "a mouse's or the keyboard's tip goes when they move on, or at a press, a k
   set_time_limit(120s)
   tab = open_save(thursday_in_4242)
   tab.resize(800, 700)
-  way = each(Way.mouse, Way.keyboard)
+  way = each(WayToAsk.mouse, WayToAsk.keyboard)
   open_tip(tab, :lantern, 2, way)
   if way == :mouse { tab.hover(role(:tooltip)) }
   wait(2s)
@@ -109,9 +112,12 @@ test "a tip that's left open counts the readers as they come" {
 
 test "for as long as any card's tip is open, it says what's read aloud" {
   set_time_limit(5m)
-  (way, paper) =
-    each((Way.mouse, Paper.bugle), (Way.finger, Paper.comet), (Way.keyboard, Paper.lantern))
-  tab = if way == :finger { open_touch_screen("/?town=7") } else { open_town(7) }
+  (way, paper) = each(
+    (WayToAsk.mouse, Paper.bugle),
+    (WayToAsk.finger, Paper.comet),
+    (WayToAsk.keyboard, Paper.lantern),
+  )
+  tab = open_game("/?town=7", touch_screen: touch_screen_for(way))
   tab.resize(1280, 1000)
   tab.click("Claim 5 stars")
   var changes = 0
@@ -136,7 +142,7 @@ test "for as long as any card's tip is open, it says what's read aloud" {
 
 test "a tapped tip stays on the screen through a scroll, another tap on it, and the evening" {
   set_time_limit(120s)
-  tab = open_touch_screen("/?town=7")
+  tab = open_game("/?town=7", touch_screen: phone)
   tab.tap("Print it face down")
   tab.tap(card(:lantern, 0))
   for happening in ["tap the card", "tap the tip", "scroll", "evening"] {

@@ -2,7 +2,7 @@
 import random
 import test_tabs { BrowserTab, css, wait }
 import ./playing {
-  click_and_watch, desk_heading, faces, hold, open_touch_screen, play_days, print_card, saved_game,
+  click_and_watch, desk_heading, faces, hold, open_game, phone, play_days, print_card, saved_game,
 }
 import ./rules/fixtures { save_after }
 import ./rules/game { Edition, day_names }
@@ -31,7 +31,7 @@ fn tap_again(tab: BrowserTab, label: Str, gap: Duration, drift: F64 = 0.0, taps:
 test "tapping Print again doesn't show the next person's hand" {
   set_time_limit(120s)
   (gap, drift, taps) = each((200ms, 40.0, 2), (550ms, 0.0, 2), (900ms, 0.0, 2), (300ms, 0.0, 3))
-  tab = open_touch_screen(with_friends)
+  tab = open_game(with_friends, touch_screen: phone)
   tab.tap("Show my cards")
   wait(2s)
   tap_again(tab, "Print it face down", gap, drift: drift, taps: taps)
@@ -42,7 +42,7 @@ test "tapping Print again doesn't show the next person's hand" {
 
 test "a tap a second and a half after printing does show it" {
   set_time_limit(120s)
-  tab = open_touch_screen(with_friends)
+  tab = open_game(with_friends, touch_screen: phone)
   tab.tap("Show my cards")
   wait(2s)
   tap_again(tab, "Print it face down", 1500ms)
@@ -52,7 +52,7 @@ test "a tap a second and a half after printing does show it" {
 
 test "a double tap doesn't pass the next person's evening" {
   set_time_limit(120s)
-  tab = open_touch_screen(with_friends)
+  tab = open_game(with_friends, touch_screen: phone)
   for _ in 0..3 {
     click_and_watch(tab, "Show my cards")
     click_and_watch(tab, "Print it face down")
@@ -66,7 +66,7 @@ test "a double tap doesn't pass the next person's evening" {
 test "a double tap on Next morning doesn't print my story" {
   set_time_limit(120s)
   wednesday_night = thursday_in_4242.replace(`,"sleep"]`, "]")
-  tab = open_touch_screen("/", saved: wednesday_night, width: 1180, height: 820)
+  tab = open_game("/", saved: wednesday_night, touch_screen: (1180, 820))
   tap_again(tab, "Next morning", 200ms, drift: 40.0)
   wait(2s)
   expect tab.texts(css("[aria-current=date], .desk h2")) == ["Thursday", "Make today’s front page"]
@@ -75,7 +75,7 @@ test "a double tap on Next morning doesn't print my story" {
 
 test "a double tap on See the final map doesn't throw the final edition away" {
   set_time_limit(120s)
-  tab = open_touch_screen("/", saved: thursday_in_4242)
+  tab = open_game("/", saved: thursday_in_4242, touch_screen: phone)
   play_days(tab, [4, 5, 5])
   click_and_watch(tab, "Check nothing tonight")
   tap_again(tab, "See the final map", 600ms)
@@ -84,9 +84,9 @@ test "a double tap on See the final map doesn't throw the final edition away" {
   expect saved_game(tab).seed == 4242 and saved_game(tab).replay().phase == :over
 }
 
-type Way = mouse | finger | enter | space | screen_reader
+type WayToPress = mouse | finger | enter | space | screen_reader
 
-fn press(tab: BrowserTab, button: Str, way: Way) {
+fn press(tab: BrowserTab, button: Str, way: WayToPress) {
   match way {
     :mouse => tab.click(button)
     :finger => tab.tap(button)
@@ -112,18 +112,21 @@ fn step_buttons(tab: BrowserTab) -> List<Text> {
 test "all week, a press counts only once the last one's answer has shown for a second" {
   set_time_limit(5m)
   (seed, names) = each((3, ""), (7, "comet,lantern"))
-  tab = open_touch_screen("/?town={seed}&friends={names}")
+  tab = open_game("/?town={seed}&friends={names}", touch_screen: phone)
   var rng = random.new(seed), towns_finished = 0
   while towns_finished == 0 or saved_game(tab).moves.is_empty() {
     if tab.is_visible("Final edition") { towns_finished += 1 }
     before = progress(tab)
     button = rng.choice(step_buttons(tab)) else panic("the desk has nothing to press")
-    press(tab, button, Way.all[rng.below(Way.all.size)])
+    press(tab, button, WayToPress.all[rng.below(WayToPress.all.size)])
     after = progress(tab)
     expect after != before
 
     wait(Duration.from_ms(rng.between(0, 999)))
-    for hasty in step_buttons(tab) { press(tab, hasty, Way.all[rng.below(Way.all.size)]) }
+    for hasty in step_buttons(tab) {
+      press(tab, hasty, WayToPress.all[rng.below(WayToPress.all.size)])
+    }
+
     wait(3s)
     expect progress(tab) == after
   }
@@ -135,7 +138,7 @@ fn is_unready(tab: BrowserTab, label: Str) -> Bool {
 
 test "the desk's buttons look unready for a second, and then a press counts" {
   set_time_limit(120s)
-  tab = open_touch_screen("/", saved: save_after(19, 7))
+  tab = open_game("/", saved: save_after(19, 7), touch_screen: phone)
   expect not is_unready(tab, "See the final map")
   tab.tap("See the final map")
   wait(990ms)
@@ -149,7 +152,7 @@ test "the desk's buttons look unready for a second, and then a press counts" {
 
 test "a town that's started from the masthead makes the desk wait too" {
   set_time_limit(120s)
-  tab = open_touch_screen(with_friends)
+  tab = open_game(with_friends, touch_screen: phone)
   for label in each<List<Text>>(["New town"], ["Players", "Start a new town"]) { tab.tap(label) }
   wait(900ms)
   tab.tap("Show my cards")
@@ -159,7 +162,7 @@ test "a town that's started from the masthead makes the desk wait too" {
 
 test "a press that begins too soon doesn't count, however long it's held" {
   set_time_limit(120s)
-  tab = open_touch_screen(with_friends)
+  tab = open_game(with_friends, touch_screen: phone)
   tab.tap("Show my cards")
   wait(800ms)
   match each("mouse", "finger", "enter", "space") {
@@ -185,7 +188,7 @@ test "a press that begins too soon doesn't count, however long it's held" {
 
 test "choosing a card, a claim or a doorstep never waits, even where the last button was" {
   set_time_limit(120s)
-  tab = open_touch_screen(with_friends, height: 740)
+  tab = open_game(with_friends, touch_screen: (390, 740))
   tap_again(tab, "Show my cards", 200ms)
   tab.tap("Claim 5 stars")
   tab.type("Doorstep", "Cobb")

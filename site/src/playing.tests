@@ -1,12 +1,40 @@
 // Steps that the page tests share.
 import json
-import test_tabs { BrowserTab, css, open_blank_tab, open_tab, wait }
+import test_tabs { BrowserTab, css, open_blank_tab, wait }
 import ./rules/game { Day, day_names, sunday }
 import ./rules/moves { History }
 import ./rules/paper { Paper }
 import ./rules/point { Point }
 import ./rules/survey { invent_town }
 import ./rules/town { House, map_width }
+
+// A touch screen's width and height.
+pub const phone = (390, 664)
+
+// Opens a tab. Unless `saved` is given, it finds whatever the test's other tabs have saved.
+pub fn open_game(
+  address: Str,
+  saved: Str? = none,
+  touch_screen: (Int, Int)? = none,
+  is_muted: Bool = false,
+) -> BrowserTab {
+  tab = open_blank_tab()
+  if touch_screen is some((width, height)) {
+    tab.add_touch_screen()
+    tab.resize(width, height)
+  }
+
+  if saved is not none { tab.store(:local, "game", saved) }
+
+  // A sound moves a test from the simulated browser to Chromium, which is slower.
+  if is_muted { tab.store(:local, "muted", "true") }
+  tab.visit(address)
+
+  // The map is drawn afresh on every frame, and a wait runs them all. At the usual 60 a second, a
+  // week would take too long to test.
+  tab.set_frame_rate(2)
+  tab
+}
 
 pub fn open_town(seed: Int) -> BrowserTab { open_game("/?town={seed}") }
 
@@ -15,35 +43,7 @@ pub fn open_with_friends(names: Str = "comet,lantern") -> BrowserTab {
   open_game("/?town=7&friends={names}")
 }
 
-pub fn open_save(saved: Str) -> BrowserTab {
-  tab = open_blank_tab()
-  tab.store(:local, "game", saved)
-  tab.visit("/")
-  tab.set_frame_rate(2)
-  tab
-}
-
-// A touch screen, which is a phone unless it's given another size.
-pub fn open_touch_screen(
-  address: Str,
-  saved: Str? = none,
-  width: Int = 390,
-  height: Int = 664,
-) -> BrowserTab {
-  tab = open_blank_tab()
-  tab.add_touch_screen()
-  tab.resize(width, height)
-  tab.store(:local, "game", saved)
-  tab.visit(address)
-  tab.set_frame_rate(2)
-  tab
-}
-
-fn open_game(address: Str) -> BrowserTab {
-  tab = open_tab(address)
-  tab.set_frame_rate(2)
-  tab
-}
+pub fn open_save(saved: Str) -> BrowserTab { open_game("/", saved: saved) }
 
 pub fn place_of(seed: Int, house: House) -> Point { invent_town(seed).place(house) }
 

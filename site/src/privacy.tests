@@ -1,10 +1,9 @@
 // With friends, the page shows no hand or unchecked card, but those of the person who has asked.
-import json
 import random { Rng }
 import test_tabs { BrowserTab, css, role, wait }
 import ./playing {
-  click_and_watch, desk_heading, faces, open_evening_with_friends, open_with_friends, red_corners,
-  tip,
+  check_nothing, click_and_watch, desk_heading, faces, open_evening_with_friends, open_with_friends,
+  red_corners, saved_game, tip,
 }
 import ./rules/cards { levels }
 import ./rules/friends { Friends }
@@ -75,7 +74,7 @@ test "all week, the page shows no hand or unchecked card but those that were ask
   var game = History { seed: 7, friends }.replay(), rng = random.new(1)
   while game.phase != :over {
     take_turn(tab, game, edit rng)
-    game = json.decode<History>(tab.stored(:local, "game") else "").replay()
+    game = saved_game(tab).replay()
     if game.phase == :over { break }
 
     // The second look is after any gossip or corrections have finished.
@@ -91,7 +90,7 @@ test "all week, the page shows no hand or unchecked card but those that were ask
 // On Monday the Bugle printed a two as five, and nobody checked anything. The Comet goes first.
 fn open_tuesday() -> BrowserTab {
   tab = open_evening_with_friends()
-  for _ in 0..3 { click_and_watch(tab, "Check nothing tonight") }
+  check_nothing(tab)
   click_and_watch(tab, "Next morning")
   tab
 }

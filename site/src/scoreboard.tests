@@ -4,6 +4,7 @@ import ./playing {
   open_with_big_lie, open_with_friends, play_week, print_card, red_corners, tip, within,
 }
 import ./rules/paper { Paper }
+import ./rules/saves { thursday_in_4242 }
 import ./rules/town { House, houses }
 
 with test_tabs
@@ -138,12 +139,9 @@ test "a card that was played down shows its real stars too" {
     == "Monday: “Loud Bang in Inventor’s Shed”, 10 readers, not checked. Really 4 stars: “Shed Sighted Over France”"
 }
 
-// Thursday morning, alone in town 4242.
-const thursday = `{"seed":4242,"moves":[{"print":{"subject":12,"claimed":4,"doorstep":60}},"check_nothing","sleep",{"print":{"subject":10,"claimed":5,"doorstep":18}},"check_nothing","sleep",{"print":{"subject":8,"claimed":3,"doorstep":6}},"check_nothing","sleep"]}`
-
 test "an old save shows what my cards were, and looking at them changes nothing" {
   set_time_limit(120s)
-  tab = open_save(thursday)
+  tab = open_save(thursday_in_4242)
   expect faces(tab, :bugle) == ["4 ✓ was 4", "5 ★ was 3", "3 ★ was 5"]
   expect red_corners(tab) == ["bugle Tuesday"]
   for day in 1..=3 {
@@ -153,12 +151,12 @@ test "an old save shows what my cards were, and looking at them changes nothing"
   }
 
   expect tab.texts(css(".score")) == ["183", "99", "173"]
-  expect tab.stored(:local, "game") == thursday and tab.is_visible("Print it face down")
+  expect tab.stored(:local, "game") == thursday_in_4242 and tab.is_visible("Print it face down")
 }
 
 test "the final edition shows every card's real stars" {
   set_time_limit(120s)
-  tab = open_save(thursday)
+  tab = open_save(thursday_in_4242)
   play_week(tab, [4, 5, 5])
   expect tab.texts(css(".score")) == ["216", "155", "158"]
   truths = [[4, 3, 5, 1, 2, 1], [4, 1, 3, 2, 5, 2], [5, 1, 3, 2, 4, 2]]
@@ -177,7 +175,7 @@ test "the final edition shows every card's real stars" {
 // At 412 pixels two papers fit side by side, so the cards are at their narrowest.
 test "on a phone, six cards fit in a row with their real stars, and so does a tip" {
   set_time_limit(120s)
-  tab = open_save(thursday)
+  tab = open_save(thursday_in_4242)
   play_week(tab, [4, 5, 5])
   for width in [320, 390, 412] {
     tab.resize(width, 800)

@@ -1,8 +1,7 @@
-import json
 import test_tabs { BrowserTab, css, open_blank_tab, open_tab, wait }
 import ./playing {
-  click_and_watch, coins, desk_heading, open_save, open_town, open_with_big_lie, open_with_friends,
-  play_days, play_week, print_card, saved_game, within,
+  click_and_watch, coins, desk_heading, open_game, open_save, open_town, open_with_big_lie,
+  open_with_friends, play_days, play_week, print_card, saved_game, within,
 }
 import ./rules/fixtures { save_after }
 import ./rules/game { day_names }
@@ -57,7 +56,7 @@ test "all week, the saved game opens just as it was played" {
   expect tab.is_visible("Final edition")
 
   // The rules, run outside the browser, make the same week of that save.
-  week = json.decode<History>(tab.stored(:local, "game") else "").replay()
+  week = saved_game(tab).replay()
   expect week.phase == :over and week.stories.count(story => story.checker == Paper.bugle) == 2
   expect tab.texts(css(".score")) == standing.standings(week.stories).map(one => "{one.score()}")
 }
@@ -100,11 +99,7 @@ test "printing in a friend's town doesn't silently replace the saved game" {
 
 // Opens town 7 after this many moves. Another tab then saves `other`.
 fn open_beside(moves: Int, other: Str) -> BrowserTab {
-  tab = open_blank_tab()
-  tab.store(:local, "muted", "true")
-  tab.store(:local, "game", save_after(moves, 7))
-  tab.visit("/")
-  tab.set_frame_rate(2)
+  tab = open_game("/", saved: save_after(moves, 7), is_muted: true)
   tab.store(:local, "game", other)
   tab
 }
@@ -132,7 +127,7 @@ test "an unfinished week that the page isn't playing is replaced only if the pla
 
   click_and_watch(tab, label)
   click_and_watch(tab, "Give it up")
-  week = json.decode<History>(tab.stored(:local, "game") else "")
+  week = saved_game(tab)
   expect week.moves.size == if label.contains("town") { 0 } else { moves + 1 }
   expect tab.texts(css(".score"))
     == standing.standings(week.replay().stories).map(one => "{one.score()}")
@@ -142,8 +137,7 @@ test "a tab at the final edition asks before it erases a replay that repeats its
   set_time_limit(120s)
   first = open_save(thursday_in_4242)
   play_week(first, [4, 5, 5])
-  second = open_tab("/")
-  second.set_frame_rate(2)
+  second = open_game("/")
   click_and_watch(second, "Replay this town")
   play_days(second, [4, 5])
   second.close()

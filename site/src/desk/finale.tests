@@ -76,7 +76,7 @@ test "three friends finish a week, and the final edition names their papers" {
   doorsteps = ["Cobb", "Fenn", "Varga"]
   for day in 0..6 {
     for turn in 0..3 { print_card(tab, 1, 3, doorsteps[(day + turn) % 3]) }
-    for _ in 0..3 { click_and_watch(tab, "Check nothing tonight") }
+    check_nothing(tab)
     click_and_watch(tab, "Next morning")
   }
 
