@@ -1,15 +1,11 @@
 import test_tabs { BoundingBox, BrowserTab, becomes_true, css, role, wait }
-import ./playing { open_save, open_game, phone, open_town }
+import ./playing { card, card_label, open_game, open_save, open_town, phone, tips }
 import ./rules/fixtures { save_after }
 import ./rules/game { Day }
 import ./rules/paper { Paper }
 import ./rules/saves { thursday_in_4242 }
 
 with test_tabs
-
-fn card(paper: Paper, day: Day) -> Text { css(".{paper.name} .printed > :nth-child({day + 1})") }
-
-fn tips(tab: BrowserTab) -> List<Text> { tab.texts(role(:tooltip)) }
 
 test "on a phone, a tap shows a card's tip until the next tap" {
   set_time_limit(120s)
@@ -69,7 +65,7 @@ test "however a card is asked, its one tip is what's read aloud, and is all on t
   for paper in Paper.all {
     for day in [0, 2, 5] {
       open_tip(tab, paper, day, way)
-      expect tips(tab) == [tab.name_of(card(paper, day))]
+      expect tips(tab) == [card_label(tab, paper, day)]
       expect is_on_screen(tab.bounding_box(role(:tooltip)), width, height)
     }
   }
@@ -130,7 +126,7 @@ test "for as long as any card's tip is open, it says what's read aloud" {
       for _ in 0..8 {
         wait(400ms)
         for words in tips(tab) {
-          expect words == tab.name_of(card(paper, day))
+          expect words == card_label(tab, paper, day)
           if [words] != opened_with { changes += 1 }
         }
       }
@@ -158,7 +154,7 @@ test "a tapped tip stays on the screen through a scroll, another tap on it, and 
     }
 
     wait(400ms)
-    expect tips(tab) == [tab.name_of(card(:lantern, 0))]
+    expect tips(tab) == [card_label(tab, :lantern, 0)]
     expect is_on_screen(tab.bounding_box(role(:tooltip)), 390, 664)
   }
 }

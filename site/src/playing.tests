@@ -1,6 +1,6 @@
 // Steps that the page tests share.
 import json
-import test_tabs { BrowserTab, css, open_blank_tab, wait }
+import test_tabs { BrowserTab, css, open_blank_tab, role, wait }
 import ./rules/game { Day, day_names, sunday }
 import ./rules/moves { History }
 import ./rules/paper { Paper }
@@ -56,17 +56,23 @@ pub fn click_map(tab: BrowserTab, place: Point) {
   tab.pointer_up()
 }
 
+// Where to look for each of the map's marks, as an offset from the middle of a house. The ring goes
+// round each house on a story's trail, and each paper's fire has its own place.
+pub const trail_ring = Point { x: -24.0, y: -3.0 }
+pub const roof = Point { x: 0.0, y: -10.0 }
+pub const bugle_fire = Point { x: -15.5, y: 2.5 }
+pub const comet_fire = Point { x: 2.5, y: 10.5 }
+
 // The color, as "#rrggbb", that's painted at this offset from each house in turn.
 pub fn colors_by_house(
   tab: BrowserTab,
   seed: Int,
-  right: F64,
-  down: F64,
+  spot: Point,
   layer: Str = "#town",
 ) -> List<Text> {
   wait(1s)
   invent_town(seed).households.map(home => {
-    color_on_map(tab, Point { x: home.place.x + right, y: home.place.y + down }, layer: layer)
+    color_on_map(tab, Point { x: home.place.x + spot.x, y: home.place.y + spot.y }, layer: layer)
   })
 }
 
@@ -131,6 +137,12 @@ pub fn coins(tab: BrowserTab) -> List<Int> {
   tab.texts(css(".paper li:first-child")).filter_map(text => text.cut(' ').0.to_int())
 }
 
+// The target for a day's card on the scoreboard, or for a part of it. Until the card is printed,
+// it's the empty slot. Monday is day 0.
+pub fn card(paper: Paper, day: Day, part: Str = "") -> Text {
+  css(".{paper.name} .printed > :nth-child({day + 1}) {part}".trim())
+}
+
 // What a paper's cards on the scoreboard show.
 pub fn faces(tab: BrowserTab, paper: Paper) -> List<Text> {
   tab.texts(css(".paper.{paper.name} button"))
@@ -141,7 +153,7 @@ pub fn red_corners(tab: BrowserTab) -> List<Text> {
   var found = List<Text>()
   for paper in Paper.all {
     for day in 0..sunday {
-      corner = css(".paper.{paper.name} button:nth-child({day + 1}) .red-corner")
+      corner = card(paper, day, part: ".red-corner")
       if tab.count(corner) > 0 { found.push("{paper.name} {day_names[day]}") }
     }
   }
@@ -150,9 +162,10 @@ pub fn red_corners(tab: BrowserTab) -> List<Text> {
 }
 
 // What's read aloud for a card. card_tip.tests has the tests that its tip says the same.
-pub fn tip(tab: BrowserTab, paper: Paper, day: Day) -> Text {
-  tab.name_of(css(".paper.{paper.name} button:nth-child({day + 1})"))
-}
+pub fn card_label(tab: BrowserTab, paper: Paper, day: Day) -> Text { tab.name_of(card(paper, day)) }
+
+// The words of each tip that's open.
+pub fn tips(tab: BrowserTab) -> List<Text> { tab.texts(role(:tooltip)) }
 
 // Lifts the cover, and drafts the card at this place in the hand, counting from 1.
 pub fn draft_card(tab: BrowserTab, place: Int, stars: Int, doorstep: Str) {

@@ -2,8 +2,8 @@
 import random { Rng }
 import test_tabs { BrowserTab, css, role, wait }
 import ./playing {
-  check_nothing, click_and_watch, desk_heading, faces, open_evening_with_friends, open_with_friends,
-  red_corners, saved_game, tip,
+  card, card_label, check_nothing, click_and_watch, desk_heading, faces, open_evening_with_friends,
+  open_with_friends, red_corners, saved_game,
 }
 import ./rules/cards { levels }
 import ./rules/friends { Friends }
@@ -19,8 +19,8 @@ fn expect_secrets_kept(tab: BrowserTab, game: Game, asker: Paper?) {
   // This has the labels that a screen reader is given, as well as what's seen.
   page = tab.screen()
   for paper in Paper.all {
-    for card in game.hand(paper) {
-      is_shown = levels.any(level => page.contains(headline(card.subject, level)))
+    for held in game.hand(paper) {
+      is_shown = levels.any(level => page.contains(headline(held.subject, level)))
       expect is_shown == (paper == asker)
     }
   }
@@ -103,7 +103,7 @@ test "each friend sees what their own cards were, only while their cover is off"
     tab.click("Show my cards")
     expect tab.texts(css(".was")) == [truth] and faces(tab, paper)[0].ends_with(truth)
     expect red_corners(tab) == if paper == :bugle { ["bugle Monday"] } else { [] }
-    expect Paper.all.filter(one => tip(tab, one, 0).contains("Really")) == [paper]
+    expect Paper.all.filter(one => card_label(tab, one, 0).contains("Really")) == [paper]
     tab.reload()
     expect tab.count(css(".was, .red-corner")) == 0
     click_and_watch(tab, "Show my cards")
@@ -122,8 +122,8 @@ test "a tip that's open as its owner prints doesn't stay for the next person" {
   tab.focus("Print it face down")
   way = each("enter", "held space", "screen reader")
   if way == "held space" { tab.key_down("space") }
-  card = css(".paper.comet button")
-  if way == "screen reader" and each(true, false) { tab.tap(card) } else { tab.hover(card) }
+  own = card(:comet, 0)
+  if way == "screen reader" and each(true, false) { tab.tap(own) } else { tab.hover(own) }
   wait(1s)
   expect tab.has_text(role(:tooltip), "Really 4 stars")
   match way {

@@ -1,9 +1,11 @@
 import test_tabs { BrowserTab, css, role, wait }
 import ./playing {
-  click_and_watch, coins, colors_by_house, faces, open_evening_with_friends, open_save, open_town,
-  open_with_big_lie, open_with_friends, play_week, print_card, red_corners, tip, within,
+  card, card_label, click_and_watch, coins, colors_by_house, faces, open_evening_with_friends,
+  open_save, open_town, open_with_big_lie, open_with_friends, play_week, print_card, red_corners,
+  roof, tips, trail_ring, within,
 }
 import ./rules/paper { Paper }
+import ./rules/point { Point }
 import ./rules/saves { thursday_in_4242 }
 import ./rules/town { House, houses }
 
@@ -35,7 +37,7 @@ test "a paper scores a coin for each reader, and three points for each loyal one
     expect tab.texts(css(".score"))[i] == "{coins[i] + 3 * loyal[i]}"
   }
 
-  expect tab.name_of(css(".paper.comet button"))
+  expect card_label(tab, :comet, 0)
     == "Monday: “Every Left Sock in Town Gone”, 15 readers, not checked"
 }
 
@@ -57,7 +59,7 @@ test "roofs and gardens take the color of each household's favorite paper" {
   set_time_limit(120s)
   tab = open_with_big_lie()
   firsts = first_to_arrive()
-  roofs = colors_by_house(tab, 7, 0.0, -10.0)
+  roofs = colors_by_house(tab, 7, roof)
 
   // Two of the four styles of house have the middle of their roofs at this height.
   for house in houses().filter(house => house % 4 < 2) {
@@ -66,7 +68,7 @@ test "roofs and gardens take the color of each household's favorite paper" {
 
   // A lane may cover any one spot in a garden, so this looks at four.
   spots = [(0.0, -18.0), (17.0, 6.0), (-10.0, 15.0), (-17.0, -6.0)]
-  gardens = spots.map(((right, down)) => colors_by_house(tab, 7, right, down, layer: "#ground"))
+  gardens = spots.map(((x, y)) => colors_by_house(tab, 7, Point { x, y }, layer: "#ground"))
   for house in houses() {
     expected = if firsts.get(house) is some(first) { garden_color(first) } else { "#f0e9d2" }
     expect gardens.any(colors => is_close(colors[house], expected))
@@ -76,8 +78,8 @@ test "roofs and gardens take the color of each household's favorite paper" {
 test "pointing at a printed card rings the houses that it will reach" {
   set_time_limit(120s)
   tab = open_with_big_lie()
-  tab.hover(css(".paper.comet button"))
-  rings = colors_by_house(tab, 7, -24.0, -3.0)
+  tab.hover(card(:comet, 0))
+  rings = colors_by_house(tab, 7, trail_ring)
   expect houses().filter(house => rings[house] == Paper.comet.color) == within(7, 54, 4)
 }
 
@@ -109,9 +111,10 @@ test "alone, my own card shows its real stars, and a rival's doesn't" {
   tab = open_with_big_lie()
   expect all_faces(tab) == ["5 ★ was 2", "4 ★", "2 ★"]
   expect red_corners(tab) == ["bugle Monday"]
-  expect tip(tab, :bugle, 0)
+  expect card_label(tab, :bugle, 0)
     == "Monday: “Postman Is Spy for Six Nations”, 19 readers, not checked. Really 2 stars: “Letter Arrives a Year Late”"
-  expect tip(tab, :comet, 0) == "Monday: “Every Left Sock in Town Gone”, 15 readers, not checked"
+  expect card_label(tab, :comet, 0)
+    == "Monday: “Every Left Sock in Town Gone”, 15 readers, not checked"
   expect coins(tab) == [29, 25, 23]
 }
 
@@ -121,7 +124,7 @@ test "a checked card shows its real stars, the next morning and after a reload t
   for step in ["Check The Comet’s Monday story", "Next morning", "reload"] {
     if step == "reload" { tab.reload() } else { click_and_watch(tab, step) }
     expect all_faces(tab) == ["5 ✗ was 2", "4 ✓ was 4", "2 ★"] and red_corners(tab).is_empty()
-    expect tip(tab, :comet, 0)
+    expect card_label(tab, :comet, 0)
       == "Monday: “Every Left Sock in Town Gone”, 15 readers, cleared. Really 4 stars: “Every Left Sock in Town Gone”"
     expect coins(tab) == [19, 35, 13]
   }
@@ -135,7 +138,7 @@ test "a card that was played down shows its real stars too" {
   tab.type("Doorstep", "Cobb")
   click_and_watch(tab, "Print it face down")
   expect faces(tab, :bugle) == ["2 ★ was 4"] and red_corners(tab).is_empty()
-  expect tip(tab, :bugle, 0)
+  expect card_label(tab, :bugle, 0)
     == "Monday: “Loud Bang in Inventor’s Shed”, 10 readers, not checked. Really 4 stars: “Shed Sighted Over France”"
 }
 
@@ -144,10 +147,9 @@ test "an old save shows what my cards were, and looking at them changes nothing"
   tab = open_save(thursday_in_4242)
   expect faces(tab, :bugle) == ["4 ✓ was 4", "5 ★ was 3", "3 ★ was 5"]
   expect red_corners(tab) == ["bugle Tuesday"]
-  for day in 1..=3 {
-    card = css(".paper.bugle button:nth-child({day})")
-    tab.hover(card)
-    click_and_watch(tab, card)
+  for day in 0..3 {
+    tab.hover(card(:bugle, day))
+    click_and_watch(tab, card(:bugle, day))
   }
 
   expect tab.texts(css(".score")) == ["183", "99", "173"]
@@ -166,7 +168,7 @@ test "the final edition shows every card's real stars" {
   }
 
   expect red_corners(tab) == ["bugle Friday", "bugle Saturday"]
-  expect tip(tab, :bugle, 5)
+  expect card_label(tab, :bugle, 5)
     == "Saturday: “Next Tuesday Has Been Canceled”, 20 readers, not checked. Really 1 star: “Church Clock a Minute Slow”"
   tab.click("Replay this town")
   expect all_faces(tab).is_empty()
@@ -184,20 +186,20 @@ test "on a phone, six cards fit in a row with their real stars, and so does a ti
     claims = tab.bounding_boxes(css(".printed .claim"))
     truths = tab.bounding_boxes(css(".printed .was"))
     expect truths.size == 18
-    for i, card in cards {
-      expect card.y == cards[i / 6 * 6].y
-      expect card.x <= truths[i].x and truths[i].x + truths[i].width <= card.x + card.width
+    for i, outline in cards {
+      expect outline.y == cards[i / 6 * 6].y
+      expect outline.x <= truths[i].x and truths[i].x + truths[i].width <= outline.x + outline.width
       expect claims[i].y + claims[i].height <= truths[i].y
-      expect truths[i].y + truths[i].height <= card.y + card.height
+      expect truths[i].y + truths[i].height <= outline.y + outline.height
     }
 
     // The first of these may scroll the page, which hides a tip.
-    for day in [5, 6] {
-      tab.hover(css(".paper.bugle button:nth-child({day})"))
+    for day in [4, 5] {
+      tab.hover(card(:bugle, day))
       wait(1s)
     }
 
-    expect tab.texts(role(:tooltip)) == [tip(tab, :bugle, 5)]
+    expect tips(tab) == [card_label(tab, :bugle, 5)]
     box = tab.bounding_box(role(:tooltip))
     expect box.x >= 0.0 and box.x + box.width <= F64(width)
     expect not tab.overflows_horizontally(role(:tooltip))

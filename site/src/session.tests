@@ -1,6 +1,6 @@
 import test_tabs { BrowserTab, css, open_blank_tab, open_tab, wait }
 import ./playing {
-  click_and_watch, coins, desk_heading, open_game, open_save, open_town, open_with_big_lie,
+  click_and_watch, coins, desk_heading, faces, open_game, open_save, open_town, open_with_big_lie,
   open_with_friends, play_days, play_week, print_card, saved_game, within,
 }
 import ./rules/fixtures { save_after }
@@ -232,7 +232,7 @@ test "two tabs each play their own game, and the last to move is saved if the pl
   second.click("Claim 5 stars")
   second.click("Print it face down")
   click_and_watch(second, "Give it up")
-  expect first.texts(css(".paper.bugle button")) == ["1 ★ was 2"]
+  expect faces(first, :bugle) == ["1 ★ was 2"]
   first.reload()
   expect first.texts(css(".papers")) == second.texts(css(".papers"))
 }

@@ -1,8 +1,8 @@
 import test_tabs { BrowserTab, css, wait }
 import ../playing {
-  click_and_watch, click_map, coins, colors_by_house, desk_heading, hold, open_evening_with_friends,
-  check_nothing, open_after_threes, print_threes, open_save, open_town, open_with_big_lie, place_of,
-  play_days, within,
+  bugle_fire, card_label, check_nothing, click_and_watch, click_map, coins, colors_by_house,
+  comet_fire, desk_heading, hold, open_after_threes, open_evening_with_friends, open_save,
+  open_town, open_with_big_lie, place_of, play_days, print_threes, within,
 }
 import ../rules/fixtures { save_after }
 import ../rules/friends { Friends }
@@ -41,7 +41,7 @@ test "an exposed lie burns just the houses that its correction has reached" {
     "The correction has reached 10 of 19 readers.",
   ]
   expect tab.texts(css(".paper li:last-child")) == ["10 burned", "0 burned", "0 burned"]
-  flames = colors_by_house(tab, 7, -15.5, 2.5)
+  flames = colors_by_house(tab, 7, bugle_fire)
   expect houses().filter(house => flames[house] == Paper.bugle.color) == within(7, 9, 2)
 }
 
@@ -78,7 +78,7 @@ test "catching a rival's lie burns its readers, and the story can't be checked a
   expect tab.texts(css(".clipping.comet .byline"))[0] == "The Comet, Tuesday ★★★★"
   click_and_watch(tab, "Check The Comet’s Tuesday story")
   expect tab.has_text(css(".clipping.comet"), "Exposed You checked it.")
-  fires = colors_by_house(tab, 12, 2.5, 10.5).count(color => color == Paper.comet.color)
+  fires = colors_by_house(tab, 12, comet_fire).count(color => color == Paper.comet.color)
   expect fires > 0 and tab.texts(css(".paper.comet li"))[2] == "{fires} burned"
   expect tab.has_text(css(".clipping.comet"), "The correction has reached {fires} of")
   click_and_watch(tab, "Next morning")
@@ -182,8 +182,7 @@ fn pass_day(tab: BrowserTab, order: [Paper]) {
 test "a computer prints and checks after both people, with no cover" {
   set_time_limit(120s)
   tab = open_evening_with_friends(names: "comet")
-  expect tab.name_of(css(".paper.lantern button"))
-    == "Monday: “Hen Lays Double Yolk”, 13 readers, not checked"
+  expect card_label(tab, :lantern, 0) == "Monday: “Hen Lays Double Yolk”, 13 readers, not checked"
   click_and_watch(tab, "Check nothing tonight")
   expect desk_heading(tab) == "The Comet’s turn to check" and coins(tab) == [29, 25, 23]
   click_and_watch(tab, "Check nothing tonight")

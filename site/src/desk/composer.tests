@@ -1,7 +1,7 @@
 import test_tabs { css }
 import ../playing {
-  click_and_watch, click_map, colors_by_house, open_town, open_with_big_lie, open_with_friends,
-  place_of, print_card, within,
+  card_label, click_and_watch, click_map, colors_by_house, open_town, open_with_big_lie,
+  open_with_friends, place_of, print_card, trail_ring, within,
 }
 import ../rules/paper { Paper }
 import ../rules/point { Point }
@@ -38,7 +38,7 @@ test "a click on a house moves the doorstep, and the map rings just the readers"
   click_map(tab, place_of(7, 3))
   click_map(tab, Point { x: 5.0, y: 5.0 })
   expect tab.value("Doorstep") == "3"
-  rings = colors_by_house(tab, 7, -24.0, -3.0)
+  rings = colors_by_house(tab, 7, trail_ring)
   expect houses().filter(house => rings[house] == Paper.bugle.color) == within(7, 3, 2)
 }
 
@@ -62,7 +62,7 @@ test "the readers promised leave out those whom last night's correction will get
     click_and_watch(tab, label)
   }
 
-  expect tab.name_of(css(".paper.bugle button:nth-child(2)")).contains(", 10 readers,")
+  expect card_label(tab, :bugle, 1).contains(", 10 readers,")
   expect promised == "10"
 }
 

@@ -1,8 +1,8 @@
 import json
 import test_tabs { BrowserTab, css, wait }
 import ../playing {
-  click_and_watch, coins, colors_by_house, desk_heading, draft_card, hold, open_save,
-  open_with_friends, print_card,
+  card_label, click_and_watch, coins, colors_by_house, desk_heading, draft_card, hold, open_save,
+  open_with_friends, print_card, trail_ring,
 }
 import ../rules/fixtures { week_of_lies }
 import ../rules/paper { Paper }
@@ -48,13 +48,13 @@ test "each person drafts afresh from their own hand, and the gossip starts after
   print_card(tab, 3, 4, "Umber")
   expect is_covered_for(tab, :lantern) and coins(tab) == [11, 11, 10]
   print_card(tab, 3, 2, "Varga")
-  expect tab.name_of(css(".paper.lantern button")).contains("Hen Lays Double Yolk")
+  expect card_label(tab, :lantern, 0).contains("Hen Lays Double Yolk")
   expect coins(tab) == [29, 25, 23]
   expect tab.texts(css(".paper li:nth-child(2)")) == ["5 loyal", "7 loyal", "10 loyal"]
 }
 
 fn rings(tab: BrowserTab) -> Int {
-  colors_by_house(tab, 7, -24.0, -3.0).count(color => Paper.all.any(one => one.color == color))
+  colors_by_house(tab, 7, trail_ring).count(color => Paper.all.any(one => one.color == color))
 }
 
 // The suggested doorstep, and the size of the trail, would each give away a card's stars.

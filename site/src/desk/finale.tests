@@ -1,7 +1,7 @@
 import test_tabs { css, wait }
 import ../playing {
-  click_and_watch, color_on_map, desk_heading, open_save, open_town, open_with_friends, play_days,
-  play_week, print_card, check_nothing, open_after_threes,
+  check_nothing, click_and_watch, color_on_map, desk_heading, open_after_threes, open_save,
+  open_town, open_with_friends, play_days, play_week, print_card,
 }
 import ../rules/fixtures { save_after }
 import ../rules/friends { Friends }
@@ -9,6 +9,10 @@ import ../rules/paper { Paper }
 import ../rules/point { Point }
 
 with test_tabs
+
+// Each of the final map's two plaques has a band in its paper's color.
+const won_by_band = Point { x: 82.0, y: 53.0 }
+const burned_by_band = Point { x: 878.0, y: 589.0 }
 
 test "the final edition and the map agree with the week's stories" {
   set_time_limit(120s)
@@ -22,8 +26,8 @@ test "the final edition and the map agree with the week's stories" {
     "The Bugle, 171 points You exaggerated 3 of 6 stories and got away with 1.",
   ]
   expect tab.texts(css(".clipping h3")) == ["Sheep Board the Morning Train"]
-  expect color_on_map(tab, Point { x: 82.0, y: 53.0 }) == Paper.lantern.color
-  expect color_on_map(tab, Point { x: 878.0, y: 589.0 }) == Paper.bugle.color
+  expect color_on_map(tab, won_by_band) == Paper.lantern.color
+  expect color_on_map(tab, burned_by_band) == Paper.bugle.color
 
   tab.click("Turn over every card")
   expect tab.count(css("tbody tr")) == 18
