@@ -22,9 +22,10 @@ limits site
   // Only the session saves, so the week that the player is asked about is the one on the page.
   only site/src/session may use site/src/saving.save
 
-  // The desk takes a step only through StepButton, which ignores a press that comes too soon. The
-  // masthead can start a town too.
-  only site/src/parts may use site/src/session.make, site/src/draft.lift_cover
-  only site/src/parts, site/src/app may use site/src/session.start, site/src/session.start_new_town
+  // Every step is taken in pace.stet, which then makes the desk wait. The desk takes one only
+  // through StepButton, which ignores a press that comes too soon. The masthead can start a town too.
+  only site/src/pace may use site/src/session.make, site/src/draft.lift_cover
+  only site/src/pace may use site/src/session.start, site/src/session.start_new_town
+  only site/src/app may use site/src/pace.start_new_town_at_once
 
 ui site/

@@ -18,7 +18,7 @@ import ./sound
 claim never uses Storage.set except [saving.save, sound.toggle]
 
 view Page() {
-  <div class="page light" on.pointerdown={pace.note_pointer_down(event)}>
+  <pace.PacedPage class="page light">
     <Masthead/>
     <main>
       <TownMap/>
@@ -28,7 +28,7 @@ view Page() {
     <tooltips.Tooltips/>
     <toasts.ToastList/>
     <dialog.ConfirmDialog/>
-  </div>
+  </pace.PacedPage>
 }
 
 view Masthead() {
@@ -47,7 +47,7 @@ view Masthead() {
       <button class="ghost small" on.click={@is_choosing_players = true}>
         <Icon name={icons.users}/>"Players"
       </button>
-      <button class="ghost small" on.click={session.start_new_town(session.game.friends)}>
+      <button class="ghost small" on.click={pace.start_new_town_at_once(session.game.friends)}>
         <Icon name={icons.map}/>"New town"
       </button>
       <button
@@ -74,7 +74,7 @@ view Masthead() {
     <Players
       on.confirm={
         @is_choosing_players = false
-        session.start_new_town(value)
+        pace.start_new_town_at_once(value)
       }
       on.close={@is_choosing_players = false}
     />

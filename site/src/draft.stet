@@ -1,6 +1,5 @@
 // The story that the player is getting ready to print. Until they choose otherwise, it's their
 // first card, told truthfully, from the doorstep where it would sell best.
-import ./pace
 import ./rules/cards { Card, Level }
 import ./rules/game { Game }
 import ./rules/story { Story }
@@ -33,10 +32,7 @@ fn compose(game: Game) -> Story? {
   Story(game.player(), game.day, card, claimed, @chosen_doorstep else widest)
 }
 
-pub fn lift_cover() {
-  @is_cover_lifted = true
-  pace.pause()
-}
+pub fn lift_cover() { @is_cover_lifted = true }
 
 // A new card starts out honest, so that nobody lies by accident.
 pub fn choose_card(card: Card) {

@@ -197,3 +197,13 @@ test "choosing a card, a claim or a doorstep never waits, even where the last bu
   tab.tap("Print it face down")
   expect saved_game(tab).moves == [:print(Edition { subject: 6, claimed: 5, doorstep: 9 })]
 }
+
+test "after a question, the wait starts at a yes, however late that comes, and not at a no" {
+  set_time_limit(120s)
+  tab = open_game("/?town=7", saved: thursday_in_4242)
+  for (answer, is_waiting) in [("Keep it", false), ("Give it up", true)] {
+    click_and_watch(tab, "New town")
+    tab.click(answer)
+    expect is_unready(tab, "Print it face down") == is_waiting
+  }
+}

@@ -2,5 +2,3 @@
 .invented { color: var(--invented, var(--red-ink)); }
 
 h2 { margin: 0; font-size: 1.4rem; font-weight: 700; line-height: 1.1; outline: none; }
-
-.move { width: 100%; min-height: 44px; font-size: 1.05rem; font-weight: 700; white-space: normal; }

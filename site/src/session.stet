@@ -2,7 +2,6 @@
 import ./address
 import ./card_tip
 import ./draft
-import ./pace
 import ./rules/couriers { couriers_between }
 import ./rules/friends { Friends }
 import ./rules/moves { History, Move, play }
@@ -36,39 +35,37 @@ fn opening_history() -> History {
 }
 
 // Returns false, and changes nothing, if the player would rather keep a week that this would lose.
+pub fn start(seed: Int, friends: Friends) -> Bool {
+  if not await record(History { seed, friends }) { return false }
+
+  // If the address still named another game, a reload would go back there.
+  if seed != @game.seed or friends != @game.friends { address.clear() }
+  @game = @history.replay()
+  move_on()
+  true
+}
+
+pub fn start_new_town(friends: Friends) -> Bool { await start(Random.below(town_count), friends) }
+
+// Returns false in the same case, or if the move isn't allowed.
+pub fn make(move: Move) -> Bool {
+  var next = copy @game
+  if not play(edit next, move) { return false }
+  if not await record(History { ..@history, moves: @history.moves + [move] }) { return false }
+  earlier_checks = @game.checked_today.size
+  @game = next
+  sound.play_move(move, @game, earlier_checks)
+  move_on()
+  true
+}
+
 fn record(take next: History) -> Bool {
   if not await saving.save(next, @history, @game) { return false }
   @history = next
   true
 }
 
-pub action start(seed: Int, friends: Friends) {
-  skip if running
-
-  if not await record(History { seed, friends }) { return }
-
-  // If the address still named another game, a reload would go back there.
-  if seed != @game.seed or friends != @game.friends { address.clear() }
-  @game = @history.replay()
-  move_on()
-}
-
-pub fn start_new_town(friends: Friends) { start(Random.below(town_count), friends) }
-
-pub action make(move: Move) {
-  skip if running
-
-  var next = copy @game
-  if not play(edit next, move) { return }
-  if not await record(History { ..@history, moves: @history.moves + [move] }) { return }
-  earlier_checks = @game.checked_today.size
-  @game = next
-  sound.play_move(move, @game, earlier_checks)
-  move_on()
-}
-
 fn move_on() {
-  pace.pause()
   draft.clear()
   spotlight.clear()
   card_tip.close()

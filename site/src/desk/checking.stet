@@ -1,6 +1,7 @@
 // The evening's desk, where the player may pay to check a rival's story.
 import icons { Icon }
-import ../parts { DeskHeading, MoveButton, StepButton }
+import ../pace { MoveButton, StepButton }
+import ../parts { DeskHeading }
 import ../rules/game { day_names }
 import ../rules/standing { check_fee, purse }
 import ../rules/story { Story }

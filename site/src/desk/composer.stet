@@ -1,7 +1,8 @@
 // The morning's desk, where the player picks a card, a claim and a doorstep. Choosing never waits,
 // so the cards and claims turn off Stet's own guard against a double press.
 import ../draft
-import ../parts { DeskHeading, MoveButton, Stars }
+import ../pace { MoveButton }
+import ../parts { DeskHeading, Stars }
 import ../rules/cards { levels }
 import ../rules/game { Edition }
 import ../rules/headlines { headline }

@@ -1,5 +1,6 @@
 // What the desk shows while the screen is passed from one friend to the next.
-import ../parts { DeskHeading, StepButton }
+import ../pace { StepButton }
+import ../parts { DeskHeading }
 import ../session
 import ./newsstand { Clipping }
 

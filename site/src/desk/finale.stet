@@ -1,5 +1,6 @@
 // The desk at the end of the week.
-import ../parts { DeskHeading, StepButton }
+import ../pace { StepButton }
+import ../parts { DeskHeading }
 import ../rules/headlines { headline }
 import ../rules/paper { titles }
 import ../rules/rivals { temper }
@@ -22,7 +23,9 @@ pub view Finale() {
   <button class="outlined" on.click={@is_archive_open = true}>"Turn over every card"</button>
   <footer>
     <StepButton class="outlined" step={:replay}>"Replay this town"</StepButton>
-    <StepButton class="primary" step={:new_town}>"Play a new town"</StepButton>
+    <StepButton class="primary" step={:new_town(session.game.friends)}>
+      "Play a new town"
+    </StepButton>
   </footer>
   if @is_archive_open { <Archive on.close={@is_archive_open = false}/> }
 }

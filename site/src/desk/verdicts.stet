@@ -1,5 +1,6 @@
 // The night's desk, where the cards that were checked are turned over.
-import ../parts { DeskHeading, MoveButton }
+import ../pace { MoveButton }
+import ../parts { DeskHeading }
 import ../rules/game { day_names, sunday }
 import ../rules/headlines { headline }
 import ../rules/standing { check_fee }
