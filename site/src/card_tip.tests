@@ -1,5 +1,8 @@
 import test_tabs { BoundingBox, BrowserTab, becomes_true, css, role, wait }
-import ./playing { card, card_label, open_game, open_save, open_town, phone, tips }
+import ./playing {
+  card, card_label, colors_by_house, open_game, open_save, open_town, open_with_big_lie, phone,
+  tips, trail_ring,
+}
 import ./rules/fixtures { save_after }
 import ./rules/game { Day }
 import ./rules/paper { Paper }
@@ -157,4 +160,26 @@ test "a tapped tip stays on the screen through a scroll, another tap on it, and 
     expect tips(tab) == [card_label(tab, :lantern, 0)]
     expect is_on_screen(tab.bounding_box(role(:tooltip)), 390, 664)
   }
+}
+
+// The papers whose color is on the rings of the map's trail.
+fn trails(tab: BrowserTab) -> List<Paper> {
+  rings = colors_by_house(tab, 7, trail_ring)
+  Paper.all.filter(paper => rings.any(color => color == paper.color))
+}
+
+test "a tip can outlast its card's trail, and a story on the desk has a trail but no tip" {
+  set_time_limit(120s)
+  tab = open_with_big_lie()
+  tab.resize(1280, 1000)
+  comet_tip = [card_label(tab, :comet, 0)]
+  tab.hover(css(".clipping.lantern"))
+  expect trails(tab) == [:lantern] and tips(tab).is_empty()
+  tab.hover(card(:comet, 0))
+  expect trails(tab) == [:comet] and tips(tab) == comet_tip
+  tab.hover(role(:tooltip))
+  expect trails(tab).is_empty() and tips(tab) == comet_tip
+  tab.tap(card(:comet, 0))
+  tab.focus("Check The Lantern’s Monday story")
+  expect trails(tab) == [:lantern] and tips(tab) == comet_tip
 }
