@@ -161,7 +161,7 @@ pub fn red_corners(tab: BrowserTab) -> List<Text> {
   found
 }
 
-// What's read aloud for a card. card_tip.tests has the tests that its tip says the same.
+// What's read aloud for a card. spotlight.tests has the tests that its tip says the same.
 pub fn card_label(tab: BrowserTab, paper: Paper, day: Day) -> Text { tab.name_of(card(paper, day)) }
 
 // The words of each tip that's open.

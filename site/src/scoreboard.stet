@@ -1,6 +1,5 @@
 // Each paper's score, and the cards that it has printed.
 import icons { Icon }
-import ./card_tip { CardTip }
 import ./draft
 import ./rules/game { day_names, sunday }
 import ./rules/headlines { headline }
@@ -9,16 +8,16 @@ import ./rules/reminders { Reminder, reminder }
 import ./rules/standing { Standing, points_per_household }
 import ./rules/story { Story }
 import ./session
-import ./spotlight
+import ./spotlight { CardButton, CardTip }
 
 pub view Scoreboard() {
   <div class="papers">
     for one in session.standings { <PaperPanel one={one}/> }
-    if card_tip.position is some(position) {
+    if spotlight.tip_position is some(position) {
       <CardTip
         key={position}
         position={position}
-        words={words_for(session.game.stories[position])}
+        words={face_of(session.game.stories[position]).words}
       />
     }
   </div>
@@ -71,31 +70,14 @@ fn editor_of(paper: Paper) -> Text {
 
 // A card shows its claim, and beneath that its real stars, unless they're a secret.
 view PrintedCard(position: Size, printed: Story) {
-  live known = reminder(session.game, printed, draft.is_covered)
+  live face = face_of(printed)
 
-  <button
-    id="card-{position}"
+  <CardButton
+    position={position}
     class="plain"
     class.cleared={printed.is_cleared()}
     class.exposed={printed.is_exposed()}
-    aria-label={words_for(printed)}
-    on.pointerenter={
-      spotlight.point_at(position)
-      card_tip.enter(position, event)
-    }
-    on.focus={
-      spotlight.point_at(position)
-      card_tip.focus(position)
-    }
-    on.pointerup={card_tip.lift(position, event)}
-    on.pointerleave={
-      spotlight.clear()
-      card_tip.leave()
-    }
-    on.blur={
-      spotlight.clear()
-      card_tip.blur()
-    }
+    aria-label={@face.words}
   >
     <span class="claim">
       "{printed.claimed}"
@@ -103,16 +85,19 @@ view PrintedCard(position: Size, printed: Story) {
         if printed.is_cleared() { "✓" } else if printed.is_exposed() { "✗" } else { "★" }
       </small>
     </span>
-    if @known is some(known) {
+    if @face.known is some(known) {
       <small class="was">"was {known.truth}"</small>
       if known.is_standing_lie { <span class="red-corner"></span> }
     }
-  </button>
+  </CardButton>
 }
 
-// What's read aloud for a card, and what its tip says.
-fn words_for(printed: Story) -> Text {
-  summary(printed) + (reminder(session.game, printed, draft.is_covered).map(really) else "")
+// What's known of a card's truth, and the words that are both read aloud for it and in its tip.
+data Face { known: Reminder?, words: Text }
+
+fn face_of(printed: Story) -> Face {
+  known = reminder(session.game, printed, draft.is_covered)
+  Face { known, words: summary(printed) + (known.map(really) else "") }
 }
 
 fn summary(printed: Story) -> Text {

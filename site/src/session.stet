@@ -1,6 +1,5 @@
 // The game that's on the page.
 import ./address
-import ./card_tip
 import ./draft
 import ./rules/couriers { couriers_between }
 import ./rules/friends { Friends }
@@ -68,7 +67,6 @@ fn record(take next: History) -> Bool {
 fn move_on() {
   draft.clear()
   spotlight.clear()
-  card_tip.close()
   play_out()
 }
 

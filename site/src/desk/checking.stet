@@ -48,8 +48,8 @@ view Suspect(position: Size, printed: Story) {
 
   <Clipping
     printed={printed}
-    on.pointerenter={spotlight.point_at(position)}
-    on.pointerleave={spotlight.clear()}
+    on.pointerenter={spotlight.show_trail(position)}
+    on.pointerleave={spotlight.hide_trail()}
   >
     <div class="evidence">
       <p>
@@ -65,8 +65,8 @@ view Suspect(position: Size, printed: Story) {
         class="small outlined"
         aria-label="Check {printed.paper.title}’s {day_names[printed.day]} story"
         disabled={not session.game.can_check(session.player, position)}
-        on.focus={spotlight.point_at(position)}
-        on.blur={spotlight.clear()}
+        on.focus={spotlight.show_trail(position)}
+        on.blur={spotlight.hide_trail()}
         step={:make(:check(position))}
       >
         <Icon name={icons.search}/> "Check"
