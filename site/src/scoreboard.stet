@@ -1,9 +1,9 @@
 // Each paper's score, and the cards that it has printed.
 import icons { Icon }
 import ./draft
+import ./rules/editors
 import ./rules/game { day_names, sunday }
 import ./rules/headlines { headline }
-import ./rules/paper { Paper }
 import ./rules/reminders { Reminder, reminder }
 import ./rules/standing { Standing, points_per_household }
 import ./rules/story { Story }
@@ -32,7 +32,9 @@ view PaperPanel(one: Standing) {
       <h2>
         {one.paper.title} " "
         <small>
-          {editor_of(one.paper)} if has_turn { " " <b class="turn">"Their turn"</b> }
+          {editors.byline(one.paper, session.game.friends)} if has_turn {
+            " " <b class="turn">"Their turn"</b>
+          }
         </small>
       </h2>
       <strong class="score">"{one.score()}"</strong>
@@ -61,11 +63,6 @@ view PaperPanel(one: Standing) {
       }
     </div>
   </section>
-}
-
-fn editor_of(paper: Paper) -> Text {
-  if not session.has_friends { return paper.editor }
-  if session.game.friends.is_person(paper) { "A person" } else { "{paper.editor}, computer" }
 }
 
 // A card shows its claim, and beneath that its real stars, unless they're a secret.

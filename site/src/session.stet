@@ -4,7 +4,6 @@ import ./draft
 import ./rules/couriers { couriers_between }
 import ./rules/friends { Friends }
 import ./rules/moves { History, Move, play }
-import ./rules/paper { Paper }
 import ./rules/standing
 import ./saving
 import ./sound
@@ -22,9 +21,6 @@ pub live player = @game.player()
 pub live has_friends = not @game.friends.is_empty()
 pub live opinions = standing.opinions(@game.stories)
 pub live standings = standing.standings(@game.stories)
-
-// Among friends nobody is "You", since they all read the same screen.
-pub fn is_you(paper: Paper) -> Bool { paper == :bugle and not @has_friends }
 
 // The saved game goes on unless the address names a different game.
 fn opening_history() -> History {

@@ -6,6 +6,7 @@ import ./playing {
 import ./rules/fixtures { save_after }
 import ./rules/game { day_names }
 import ./rules/saves { thursday_in_4242 }
+import ./rules/paper { Paper }
 
 with test_tabs
 

@@ -1,9 +1,9 @@
 // The desk at the end of the week.
 import ../pace { StepButton }
 import ../parts { DeskHeading }
+import ../rules/editors
 import ../rules/headlines { headline }
 import ../rules/paper { titles }
-import ../rules/rivals { temper }
 import ../rules/standing { Standing, burners, winners }
 import ../rules/town { house_count }
 import ../session
@@ -37,7 +37,7 @@ view Outcome() {
   <div class="outcome">
     <p class="kicker">"Final edition"</p>
     <DeskHeading>
-      if won is [winner] and session.is_you(winner) {
+      if won is [winner] and editors.editor_of(winner, session.game.friends) is :you {
         "You win the town!"
       } else {
         "{titles(won)} {if won.size == 1 { "wins" } else { "share" }} the town"
@@ -58,13 +58,7 @@ view Outcome() {
 view Character(one: Standing) {
   own = session.game.stories.filter(printed => printed.paper == one.paper)
   lies = own.count(printed => not printed.is_honest())
-  who = if session.is_you(one.paper) {
-    "You"
-  } else if session.game.friends.is_person(one.paper) {
-    one.paper.title
-  } else {
-    "{one.paper.editor}, {temper(session.game.seed, one.paper).label},"
-  }
+  who = editors.subject_with_temper(one.paper, session.game.friends, session.game.seed)
 
   <li class="{one.paper.name}">
     <b>"{one.paper.title}, {one.score().with_noun("point", "points")}"</b>

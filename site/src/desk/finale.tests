@@ -7,6 +7,7 @@ import ../rules/fixtures { save_after }
 import ../rules/friends { Friends }
 import ../rules/paper { Paper }
 import ../rules/point { Point }
+import ../rules/rivals { temper }
 
 with test_tabs
 

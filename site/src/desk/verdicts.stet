@@ -1,6 +1,7 @@
 // The night's desk, where the cards that were checked are turned over.
 import ../pace { MoveButton }
 import ../parts { DeskHeading }
+import ../rules/editors
 import ../rules/game { day_names, sunday }
 import ../rules/headlines { headline }
 import ../rules/standing { check_fee }
@@ -44,7 +45,7 @@ pub view Verdicts() {
 
 pub view Verdict(printed: Story) {
   checker = printed.checker else return
-  who = if session.is_you(checker) { "You" } else { checker.title }
+  who = editors.subject(checker, session.game.friends)
 
   <Clipping printed={printed}>
     if printed.is_exposed() {
