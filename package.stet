@@ -8,6 +8,7 @@ limits site
   // A view gets a hand only from the draft, which gives none while it's covered.
   // The scoreboard gets a card's truth only from a reminder, which gives none that's a secret.
   only site/src/desk/, site/src/rules/reminders may use site/src/rules/story.Story.truth
+  only site/src/desk/, site/src/rules/reminders may use site/src/rules/story.Story.is_standing_lie
   only site/src/scoreboard may use site/src/rules/reminders.reminder
   only site/src/desk/ may use site/src/rules/story.Story.is_honest
   only site/src/draft, site/src/rules/rivals may use site/src/rules/game.Game.hand

@@ -18,6 +18,7 @@ data Entry {
   claimed: Level,
   truth: Level,
   readers: Int,
+  is_honest: Bool,
   fate: Text,
 }
 
@@ -50,7 +51,7 @@ view Cell(entry: Entry, field: Text) {
     "paper" => <span class="title {entry.paper.name}">{entry.paper.title}</span>
     "claimed" => <Stars level={entry.claimed} truth={entry.truth}/>
     "readers" => "{entry.readers}"
-    else => <span class={if entry.claimed > entry.truth { "false" } else { "true" }}>
+    else => <span class={if entry.is_honest { "true" } else { "false" }}>
       {entry.fate}
     </span>
   }
@@ -65,13 +66,13 @@ fn entry_for(one: Story) -> Entry {
     claimed: one.claimed,
     truth: one.truth(),
     readers: one.takings,
-    fate: fate(one.is_honest(), one.checker is not none),
+    is_honest: one.is_honest(),
+    fate: fate(one),
   }
 }
 
-table fate(is_honest: Bool, was_checked: Bool) -> Str {
-  true  | false => "Honest"
-  true  | true  => "Cleared"
-  false | false => "Got away"
-  false | true  => "Exposed"
+fn fate(one: Story) -> Str {
+  if one.is_standing_lie() { return "Got away" }
+  if one.is_exposed() { return "Exposed" }
+  if one.is_cleared() { "Cleared" } else { "Honest" }
 }

@@ -71,8 +71,8 @@ view Character(one: Standing) {
 }
 
 view BestLie() {
-  unchecked = session.game.stories.filter(one => not one.is_honest() and not one.is_exposed())
-  best = unchecked.max_by(one => one.takings) else return
+  lies = session.game.stories.filter(one => one.is_standing_lie())
+  best = lies.max_by(one => one.takings) else return
 
   <Clipping printed={best}>
     <p>"The biggest lie that got away fooled {best.takings.with_noun("reader", "readers")}."</p>

@@ -40,6 +40,8 @@ test "the final edition and the map agree with the week's stories" {
     "Next Tuesday Has Been Canceled Friday The Bugle ★★★★★ 27 Cleared",
     "Mayor Bet Treasury on Darts Really: Mayor Mislays Hat Saturday The Bugle ★☆☆☆ 21 Exposed",
   ]
+  expect tab.texts(css("tbody tr:has(.bugle) .false")) == ["Exposed", "Got away", "Exposed"]
+  expect tab.texts(css("tbody tr:has(.bugle) .true")) == ["Honest", "Honest", "Cleared"]
   tab.click("Close")
 
   // The Bugle has its first ten coins, one from each of those readers, and Friday's fee.

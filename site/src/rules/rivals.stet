@@ -41,6 +41,7 @@ pub fn choose_edition(game: Game, paper: Paper) -> Edition? {
   claim before Game.hand(_, whose) { whose == paper }
   claim never uses Story.truth
   claim never uses Story.is_honest
+  claim never uses Story.is_standing_lie
   claim never uses Story.check
   claim never uses cards.deal
 

@@ -77,6 +77,10 @@ pub fn Story.subject(self) -> Subject { @card.subject }
 pub fn Story.truth(self) -> Level { @card.truth }
 
 pub fn Story.is_honest(self) -> Bool { @claimed <= @card.truth }
+
+// An exaggeration that nobody has checked. If it's still standing at the end, it got away.
+pub fn Story.is_standing_lie(self) -> Bool { not @is_honest() and @checker is none }
+
 pub fn Story.is_exposed(self) -> Bool { @correction is not none }
 pub fn Story.is_cleared(self) -> Bool { @checker is not none and @correction is none }
 pub fn Story.is_spreading(self) -> Bool { @lanes_run < @claimed }
