@@ -8,6 +8,7 @@ import ./paper { Paper }
 import ./point { Point }
 import ./standing { wary_of }
 import ./story { Story }
+import ./survey { invent_town }
 import ./town { House, Household, River, Town, houses }
 
 // Eight rows of eight houses, each joined to those above, below and beside it. From the corner at
@@ -81,19 +82,28 @@ pub fn random_move(game: Game, edit rng: Rng) -> Move {
   }
 }
 
-// The first moves of a week of random play, as they're saved. A whole week has 7, and 13 more for
-// each person.
-pub fn save_after(moves: Int, seed: Int, friends: Friends = Friends {}) -> Text {
-  var kept = History { seed, friends }, rng = random.new(seed)
-  var week = kept.replay()
-  for _ in 0..moves {
+// One move of a week: the game before it, and the game once everything has stopped traveling.
+pub data Turn { before: Game, move: Move, after: Game }
+
+// A whole week of random play. It has 7 moves, and 13 more for each person.
+pub fn random_week(seed: Int, friends: Friends = Friends {}) -> List<Turn> {
+  var week = Game(invent_town(seed), seed, friends: friends), rng = random.new(seed)
+  var turns = List<Turn>()
+  while week.phase != :over {
+    before = copy week
     move = random_move(week, edit rng)
     expect play(edit week, move)
     settle(edit week)
-    kept.moves.push(move)
+    turns.push(Turn { before, move, after: week })
   }
 
-  json.encode(kept)
+  turns
+}
+
+// The first moves of a week of random play, as they're saved.
+pub fn save_after(moves: Int, seed: Int, friends: Friends = Friends {}) -> Text {
+  turns = random_week(seed, friends: friends)
+  json.encode(History { seed, friends, moves: turns[..moves].map(turn => turn.move) })
 }
 
 // Three people play until Saturday morning. Each prints the widest lie that they can, and whoever

@@ -1,6 +1,6 @@
 import random
 import ./cards { Level }
-import ./fixtures { grid_town, lineups, random_move }
+import ./fixtures { grid_town, lineups, random_week }
 import ./standing { Opinion, burners, opinions, standings, wary_of, winners }
 import ./story { Story }
 import ./survey { invent_town }
@@ -54,43 +54,35 @@ fn reloaded(history: History) -> Game { json.decode<History>(json.encode(history
 
 test "after every move of a week, its save replays to the very same game" {
   (seed, friends) = (each(0..12), lineups[each(0..4)])
-  var game = Game(invent_town(seed), seed, friends: friends), rng = random.new(seed)
   var history = History { seed, friends }
-  while game.phase != :over {
-    move = random_move(game, edit rng)
-    expect play(edit game, move)
-    settle(edit game)
-    history.moves.push(move)
-    expect reloaded(history) == game
+  for turn in random_week(seed, friends: friends) {
+    history.moves.push(turn.move)
+    expect reloaded(history) == turn.after
   }
 
   // Each person has six mornings and seven evenings, and there are seven nights.
   expect history.moves.size == 13 * friends.people().size + 7
 }
 
-test "moves that aren't allowed can be slipped into a save, and change nothing" {
+// Some moves that aren't allowed now.
+fn refused_moves(game: Game) -> List<Move> {
   var junk: List<Move> = [:print_nothing, :check_nothing, :sleep, :check(0), :check(1), :check(99)]
   for subject in 0..24 {
     junk.push(:print(Edition { subject, claimed: 5, doorstep: 9 }))
   }
 
+  junk.filter(move => {
+    var trial = copy game
+    not play(edit trial, move)
+  })
+}
+
+test "moves that aren't allowed can be slipped into a save, and change nothing" {
   (seed, friends) = (each(0..6), lineups[each(0..4)])
-  var game = Game(invent_town(seed), seed, friends: friends), rng = random.new(seed)
-  var history = History { seed, friends }
-  loop {
-    for move in junk {
-      var trial = copy game
-      if not play(edit trial, move) { history.moves.push(move) }
-    }
-
-    if game.phase == :over { break }
-    move = random_move(game, edit rng)
-    expect play(edit game, move)
-    settle(edit game)
-    history.moves.push(move)
-  }
-
-  expect history.moves.size > 500 and reloaded(history) == game
+  turns = random_week(seed, friends: friends)
+  finished = turns[turns.size - 1].after
+  moves = turns.flat_map(turn => refused_moves(turn.before) + [turn.move]) + refused_moves(finished)
+  expect moves.size > 500 and reloaded(History { seed, friends, moves }) == finished
 }
 
 // A plain model of one story, which keeps running totals where the game works them out.

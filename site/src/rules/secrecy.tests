@@ -1,18 +1,15 @@
-import random
 import ./cards { levels }
-import ./fixtures { lineups, random_move }
+import ./fixtures { lineups, random_week }
 import ./game { with_unseen_cards }
-import ./moves { play, settle }
 import ./rivals { choose_edition }
-import ./survey { invent_town }
 
 test "all week, a rival prints and checks the same whatever the unseen cards are" {
   set_time_limit(120s)
   friends = lineups[each(0..3)]
   var bluffs = 0, checks = 0
   for seed in 0..20 {
-    var game = Game(invent_town(seed), seed, friends: friends), rng = random.new(seed)
-    while game.phase != :over {
+    for turn in random_week(seed, friends: friends) {
+      game = turn.before
       for rival in friends.computers_in_turn(game.day) {
         worlds = levels.map(truth => with_unseen_cards(game, rival, truth))
         expect worlds[0] != worlds[4]
@@ -25,9 +22,6 @@ test "all week, a rival prints and checks the same whatever the unseen cards are
         for world in worlds { expect choose_check(world, rival) == check }
         if check is not none { checks += 1 }
       }
-
-      expect play(edit game, random_move(game, edit rng))
-      settle(edit game)
     }
   }
 

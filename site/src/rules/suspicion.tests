@@ -1,7 +1,4 @@
-import random
-import ./fixtures { advance_to, grid_town, print_dullest, random_move }
-import ./moves { play, settle }
-import ./survey { invent_town }
+import ./fixtures { advance_to, grid_town, print_dullest, random_week }
 
 const plain = Dossier { claimed: 4, exposed: 0, cleared: 0, is_one_too_many: false, reach: 30 }
 
@@ -65,8 +62,8 @@ fn turned_by_check(game: Game, position: Size) -> Int {
 test "the reach is what a correction then turns" {
   var exact = 0, in_the_way = 0, cut_short_by_sunday = 0
   for seed in 0..60 {
-    var game = Game(invent_town(seed), seed), rng = random.new(seed)
-    while game.phase != :over {
+    for turn in random_week(seed) {
+      game = turn.before
       for position in game.checkable(Paper.bugle) {
         lie = game.stories[position]
         if lie.is_honest() { continue }
@@ -77,9 +74,6 @@ test "the reach is what a correction then turns" {
         if lie.is_spreading() and seen.exposed > 0 { in_the_way += 1 }
         if seen.exposed == 0 and turned < game.forecast(lie).size { cut_short_by_sunday += 1 }
       }
-
-      expect play(edit game, random_move(game, edit rng))
-      settle(edit game)
     }
   }
 
