@@ -6,6 +6,7 @@ import json
 import random { Rng }
 import sha256
 import ./cards { levels }
+import ./fixtures { lineups, random_week }
 import ./friends { Friends }
 import ./game { Edition, Game }
 import ./headlines { headline }
@@ -35,6 +36,41 @@ test "a save with friends opens on the turn that it was left" {
     + `{"check":1},{"check":0},"check_nothing","sleep"]}`
   week = json.decode<History>(saved).replay()
   expect week.day == 1 and week.player() == :comet and scores(week) == [22, 70, 41]
+}
+
+fn reloaded(history: History) -> Game { json.decode<History>(json.encode(history)).replay() }
+
+test "after every move of a week, its save replays to the very same game" {
+  (seed, friends) = (each(0..12), lineups[each(0..4)])
+  var history = History { seed, friends }
+  for turn in random_week(seed, friends: friends) {
+    history.moves.push(turn.move)
+    expect reloaded(history) == turn.after
+  }
+
+  // Each person has six mornings and seven evenings, and there are seven nights.
+  expect history.moves.size == 13 * friends.people().size + 7
+}
+
+// Some moves that aren't allowed now.
+fn refused_moves(game: Game) -> List<Move> {
+  var junk: List<Move> = [:print_nothing, :check_nothing, :sleep, :check(0), :check(1), :check(99)]
+  for subject in 0..24 {
+    junk.push(:print(Edition { subject, claimed: 5, doorstep: 9 }))
+  }
+
+  junk.filter(move => {
+    var trial = copy game
+    not play(edit trial, move)
+  })
+}
+
+test "moves that aren't allowed can be slipped into a save, and change nothing" {
+  (seed, friends) = (each(0..6), lineups[each(0..4)])
+  turns = random_week(seed, friends: friends)
+  finished = turns[turns.size - 1].after
+  moves = turns.flat_map(turn => refused_moves(turn.before) + [turn.move]) + refused_moves(finished)
+  expect moves.size > 500 and reloaded(History { seed, friends, moves }) == finished
 }
 
 // This isn't the fixtures' random_move, since a change to that mustn't change these weeks.
