@@ -8,14 +8,7 @@ pub const starting_purse = 10
 pub const check_fee = 10
 pub const points_per_household = 3
 
-pub data Standing {
-  key paper: Paper,
-  purse: Int,
-  loyal: Size,
-  burned: Size,
-  exposed: Size,
-  cleared: Size,
-}
+pub data Standing { key paper: Paper, purse: Int, loyal: Size, burned: Size, exposed: Size }
 
 // What one household thinks of the papers.
 pub data Opinion { favorite: Paper?, distrusted: List<Paper> }
@@ -96,7 +89,6 @@ spec fn is_ahead(stories: [Story], house: House, paper: Paper, other: Paper) -> 
 // A household is loyal to the trusted paper that it has had most from. A tie goes to the one that
 // it bought first, and a dead heat leaves it undecided.
 pub fn favorite(stories: [Story], house: House) -> Paper? {
-  claim if result is some(paper) { not distrusts(stories, house, paper) }
   claim every paper: Paper {
     (result == paper)
       == (is_suitor(stories, house, paper) and every other: Paper {
@@ -164,7 +156,6 @@ pub fn standings(stories: [Story]) -> List<Standing> {
       and one.loyal == houses().count(house => favorite(stories, house) == one.paper)
       and one.burned == houses().count(house => distrusts(stories, house, one.paper))
       and one.exposed == times_exposed(stories, one.paper)
-      and one.cleared == times_cleared(stories, one.paper)
   }
 
   favorites = houses().map(house => favorite(stories, house))
@@ -174,7 +165,6 @@ pub fn standings(stories: [Story]) -> List<Standing> {
     loyal: favorites.count(chosen => chosen == paper),
     burned: wary_of(stories, paper).size,
     exposed: times_exposed(stories, paper),
-    cleared: times_cleared(stories, paper),
   })
 }
 

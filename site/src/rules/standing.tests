@@ -7,26 +7,28 @@ test "before anything is printed, the town is shared and nobody has burned it" {
 }
 
 test "an exaggeration that nobody checks keeps its readers" {
-  all = standings([finished(:bugle, 1, 3)])
-  expect all[0]
-    == Standing { paper: :bugle, purse: 20, loyal: 10, burned: 0, exposed: 0, cleared: 0 }
+  stories = [finished(:bugle, 1, 3)]
+  all = standings(stories)
+  expect all[0] == Standing { paper: :bugle, purse: 20, loyal: 10, burned: 0, exposed: 0 }
   expect all[0].score() == 50 and winners(all) == [:bugle]
+  expect Paper.all.map(paper => times_cleared(stories, paper)) == [0, 0, 0]
 }
 
 test "an exposed paper keeps its takings, and its readers go over to the checker" {
-  all = standings([finished(:bugle, 1, 3, checker: :comet)])
-  expect all[0]
-    == Standing { paper: :bugle, purse: 20, loyal: 0, burned: 10, exposed: 1, cleared: 0 }
-  expect all[1]
-    == Standing { paper: :comet, purse: 0, loyal: 10, burned: 0, exposed: 0, cleared: 0 }
+  stories = [finished(:bugle, 1, 3, checker: :comet)]
+  all = standings(stories)
+  expect all[0] == Standing { paper: :bugle, purse: 20, loyal: 0, burned: 10, exposed: 1 }
+  expect all[1] == Standing { paper: :comet, purse: 0, loyal: 10, burned: 0, exposed: 0 }
   expect winners(all) == [:comet] and burners(all) == [:bugle]
+  expect Paper.all.map(paper => times_cleared(stories, paper)) == [0, 0, 0]
 }
 
 test "a cleared paper keeps its readers, and is paid the fee" {
-  all = standings([finished(:bugle, 3, 3, checker: :comet)])
-  expect all[0]
-    == Standing { paper: :bugle, purse: 30, loyal: 10, burned: 0, exposed: 0, cleared: 1 }
+  stories = [finished(:bugle, 3, 3, checker: :comet)]
+  all = standings(stories)
+  expect all[0] == Standing { paper: :bugle, purse: 30, loyal: 10, burned: 0, exposed: 0 }
   expect all[1].score() == 0
+  expect Paper.all.map(paper => times_cleared(stories, paper)) == [1, 0, 0]
 }
 
 test "a tie goes to the paper that got there first, until another brings more" {
