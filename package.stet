@@ -21,7 +21,9 @@ limits site
   only site/src/rules/game may use site/src/rules/story.Story.check
 
   // Only the session saves, so the week that the player is asked about is the one on the page.
+  // Only the guard on the save asks about another week.
   only site/src/session may use site/src/saving.save
+  only site/src/saving may use site/src/rules/moves.History.town_if_unfinished
 
   // Every step is taken in pace.stet, which then makes the desk wait. The desk takes one only
   // through StepButton, which ignores a press that comes too soon. The masthead can start a town too.
