@@ -1,11 +1,29 @@
 import test_tabs { css, open_tab, wait }
-import ./playing { click_and_watch, desk_heading, open_town, open_with_friends }
+import ./playing { click_and_watch, coins, desk_heading, open_town, open_with_friends }
 
 test "the page opens on Monday, with the town drawn" with test_tabs {
   set_time_limit(120s)
   tab = open_tab("/")
   expect tab.texts(css("[aria-current=date]")) == ["Monday"]
   expect tab.color_at(css("#ground"), 400.0, 250.0).a == 255
+}
+
+test "the first day goes as README.md shows it" with test_tabs {
+  set_time_limit(120s)
+  tab = open_town(7)
+  expect tab.texts(css(".hand [aria-pressed=true]")) == ["★★ Letter Arrives a Year Late"]
+  tab.click("Claim 5 stars")
+  expect tab.texts(css(".front-page strong")) == ["Postman Is Spy for Six Nations"]
+  tab.type("Doorstep", "Cobb")
+  expect tab.texts(css(".figures")) == ["Readers 41 Rivals’ doubt 35% At risk 41"]
+  click_and_watch(tab, "Print it face down")
+  expect coins(tab) == [29, 25, 23] and tab.texts(css(".score")) == ["44", "46", "53"]
+  click_and_watch(tab, "Check nothing tonight")
+  expect tab.has_text(css(".clipping.bugle"), "Exposed The Lantern checked it.")
+  expect tab.is_visible("The correction has reached 10 of 19 readers.")
+  expect tab.texts(css(".score")) == ["32", "49", "52"]
+  tab.click("Next morning")
+  expect tab.texts(css("[aria-current=date]")) == ["Tuesday"]
 }
 
 test "reading the rules leaves a half-made front page as it was" with test_tabs {

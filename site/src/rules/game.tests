@@ -60,7 +60,7 @@ test "a burned household refuses that paper's next story, but not a rival's" {
   expect game.stories[1..].map(story => story.has_reader(2)) == [false, true]
 }
 
-// The owner has settled this, as README.md says.
+// The owner wants this. README.md has the rule under "Checks and corrections".
 test "an honest story keeps its sales, but can miss readers when an older lie is checked" {
   var game = Game(grid_town(), 1)
   expect print_dullest(edit game, :bugle, 5, doorstep: 5)

@@ -37,7 +37,7 @@ test "the reach leaves out readers who are already lost" {
   expect dossier(game, game.stories[0]) == expected
 }
 
-// The owner has settled this, as README.md says.
+// The owner wants this. README.md has the rule under "How the computers think".
 test "the count of the cards is at a story's own size, so a bigger claim can be doubted less" {
   var game = Game(grid_town(), 1)
   for day in 1..=3 {
